@@ -1,0 +1,22 @@
+# Notes
+
+## Open questions about the spec
+- **If a scene that needs something intact doesn't fit, may the change still be shot?** We say no.
+  The haircut is held back and listed as not fitting too, since the other scene could never be
+  picked up afterwards.
+- **Is a day off between an actor's first and last day paid?** We say yes: it's a day of waiting.
+- **Is a change of place overnight a move?** We say yes, since the gear still has to go there.
+- **Does the crew need overnight rest too?** The spec names only actors, so only they get it. To
+  protect the director as well, list her as an actor with a rate of 0, in every scene.
+
+## Rules that must always hold
+1. Every scene is shot exactly once, or I'm told that it doesn't fit.
+2. Nothing is changed for good until every scene that needs it intact has been shot, and no scene
+   that needs it changed is shot too early.
+3. Every actor gets the full rest between one day's wrap and their next call.
+4. An actor is paid for each day from their first to their last, and for no other.
+5. A day scene is shot wholly in daylight, and a night scene wholly in the dark.
+6. Each day can really be shot: one scene at a time, with time to move, within the working hours,
+   and only while we have the place.
+
+## Other rules
