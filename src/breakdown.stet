@@ -1,0 +1,115 @@
+// Reads a film from its file, which README.md describes.
+import unicode
+import ./blocks { Block, Field, Kind, Mistake }
+import ./clock { Window }
+import ./film { Actor, ActorId, Calendar, Day, Film, Place, PlaceId, Scene }
+import ./values
+
+const usual_hours = Window { from: 7 * 60, length: 16 * 60 }
+const usual_longest_day = 12 * 60
+const usual_rest = 12 * 60
+const usual_move_time = 60
+
+// The position of each actor, place or scene, by its name in any case.
+type Names { kind: Kind, positions: Map<Text, Size> = Map() }
+
+fn Names.add(edit self, name: Str, line: Int) {
+  key = unicode.name_key(name)
+  if @positions.has(key) {
+    fail Mistake { line, message: "{@kind.name} {name} is listed twice" }
+  }
+
+  @positions[key] = @positions.size
+}
+
+fn Names.find(self, name: Str, field: Field) -> Size {
+  @positions.get(unicode.name_key(name))
+    else fail field.mistake("there's no \"{@kind.name} {name}\" in the file")
+}
+
+fn read_calendar(block: Block) -> Calendar {
+  days = values.day_count(block.required("days"))
+  Calendar {
+    days,
+    days_off: block.optional("off").map(field => values.days(field, days)) else [],
+    first_date: block.optional("start").map(field => values.first_date(field, days)),
+    hours: block.optional("hours").map(values.window) else usual_hours,
+    daylight: values.window(block.required("daylight")),
+  }
+}
+
+fn read_settings(all: [Block]) -> Film {
+  found = all.filter(block => block.kind == :film)
+  block = found.first() else fail Mistake { line: 1, message: "expected \"film\" and a title" }
+  if found.get(1) is some(second) { fail second.mistake("is a second film in one file") }
+
+  Film {
+    title: block.name,
+    calendar: read_calendar(block),
+    longest_day: block.optional("longest day").map(values.length) else usual_longest_day,
+    rest: block.optional("rest").map(values.minutes) else usual_rest,
+    move_time: block.optional("move time").map(values.minutes) else usual_move_time,
+    move_cost: values.price(block.required("move cost")),
+  }
+}
+
+fn read_actor(block: Block) -> Actor {
+  if block.name.has(',') {
+    fail block.mistake("has a comma, which would split a cast list")
+  }
+
+  Actor { name: block.name, rate: values.price(block.required("rate")) }
+}
+
+fn read_place(block: Block, days: Day) -> Place {
+  Place {
+    name: block.name,
+    days: match block.optional("days") {
+      some(field) => values.days(field, days)
+      none => List.filled_by(days, index => Day(index + 1))
+    },
+    hours: block.optional("hours").map(values.window) else clock.all_day,
+  }
+}
+
+fn read_scene(block: Block, actors: Names, places: Names) -> Scene {
+  (label, title) = block.name.cut(':')
+  place = block.required("place")
+  var cast = List<ActorId>()
+  if block.optional("cast") is some(field) {
+    for name in field.items() { cast.push_unique(ActorId(actors.find(name, field))) }
+  }
+
+  Scene {
+    label: unicode.trim(label),
+    title: unicode.trim(title else ""),
+    place: PlaceId(places.find(place.value, place)),
+    cast,
+    length: values.length(block.required("length")),
+    light: block.optional("light").map(values.light) else :any,
+  }
+}
+
+pub fn read_film(text: Str) -> Film {
+  all = blocks.split(text)
+  var film = read_settings(all)
+  var actors = Names { kind: :actor }, places = Names { kind: :place }
+  for block in all.filter(each => each.kind == :actor) {
+    actors.add(block.name, block.line)
+    film.actors.push(read_actor(block))
+  }
+
+  for block in all.filter(each => each.kind == :place) {
+    places.add(block.name, block.line)
+    film.places.push(read_place(block, film.calendar.days))
+  }
+
+  var labels = Names { kind: :scene }
+  for block in all.filter(each => each.kind == :scene) {
+    scene = read_scene(block, actors, places)
+    labels.add(scene.label, block.line)
+    film.scenes.push(scene)
+  }
+
+  film
+}

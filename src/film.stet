@@ -1,0 +1,63 @@
+// What the director tells us about her film.
+import time
+import ./clock { Minutes, Window }
+
+// These two limits are far beyond any film. They keep the sums of money in range.
+pub const max_days = 999
+pub const max_price = 1_000_000_000
+
+pub type Day = Int where 1 <= it <= max_days
+pub type Money = Decimal(2)
+pub type Price = Money where 0 <= it <= max_price
+pub type Length = Minutes where it > 0
+
+pub type ActorId = index of Film.actors
+pub type PlaceId = index of Film.places
+pub type SceneId = index of Film.scenes
+
+pub type Light = day | night | any
+
+pub data Actor { name: Text, rate: Price }
+
+// The days and hours are those for which the place is lent.
+pub data Place { name: Text, days: List<Day>, hours: Window }
+
+pub data Scene {
+  label: Text,  // its number in the script, such as 12A
+  title: Text,
+  place: PlaceId,
+  cast: List<ActorId>,
+  length: Length,
+  light: Light,
+}
+
+pub data Calendar {
+  days: Day,
+  days_off: List<Day>,
+  first_date: time.Date?,
+  hours: Window,  // from the earliest call to the latest wrap
+  daylight: Window,
+}
+
+pub data Film {
+  title: Text,
+  calendar: Calendar,
+  longest_day: Length,
+  rest: Minutes,
+  move_time: Minutes,
+  move_cost: Price,
+  actors: List<Actor> = [],
+  places: List<Place> = [],
+  scenes: List<Scene> = [],
+}
+
+pub fn Calendar.is_shooting_day(self, day: Day) -> Bool { day <= @days and not @days_off.has(day) }
+
+// The part of each day that has the light which a scene needs.
+pub fn Calendar.hours_of(self, light: Light) -> Window {
+  match light {
+    :day => @daylight
+    :night => @daylight.opposite()
+    :any => clock.all_day
+  }
+}

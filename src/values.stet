@@ -1,0 +1,59 @@
+// Reads one field's value, or says what was expected there.
+import time
+import ./blocks { Field }
+import ./clock { Minutes, Window }
+import ./film { Day, Length, Light, Money, Price, max_days, max_price }
+
+pub fn window(field: Field) -> Window {
+  clock.parse_window(field.value) else fail field.expected("two times such as 07:00-19:30")
+}
+
+pub fn minutes(field: Field) -> Minutes {
+  clock.parse_length(field.value)
+    else fail field.expected("a length such as 45m or 1h30m, up to 24h")
+}
+
+pub fn length(field: Field) -> Length {
+  Length.of(minutes(field)) else fail field.expected("at least 1m")
+}
+
+pub fn price(field: Field) -> Price {
+  if Money.read(field.value) is some(amount) and 0 <= amount <= max_price { return amount }
+  fail field.expected("an amount such as 150 or 87.50, up to {max_price}")
+}
+
+pub fn light(field: Field) -> Light {
+  Light.from_name(field.value.lower_ascii()) else fail field.expected("day, night or any")
+}
+
+// The date of the first of so many days.
+pub fn first_date(field: Field, days: Day) -> time.Date {
+  date = time.Date.parse(field.value) else fail field.expected("a date such as 2027-03-01")
+  if date.plus_days(days - 1) is none { fail field.mistake("the shoot would end after 9999") }
+  date
+}
+
+fn parse_day(text: Str) -> Day? { Day.of(try text.trim().parse_digits(10)) }
+
+pub fn day_count(field: Field) -> Day {
+  parse_day(field.value) else fail field.expected("a number from 1 to {max_days}")
+}
+
+fn parse_day_range(text: Str) -> (Day, Day)? {
+  (first, last) = text.cut('-')
+  (try parse_day(first), try parse_day(last else first))
+}
+
+// Reads a list such as `1-3, 7`.
+pub fn days(field: Field, last_day: Day) -> List<Day> {
+  var found = List<Day>()
+  for item in field.items() {
+    if parse_day_range(item) is some((first, last)) and first <= last <= last_day {
+      for day in first..=last { found.push_unique(day) }
+    } else {
+      fail field.expected("days from 1 to {last_day}, written like 1-3, 7")
+    }
+  }
+
+  found
+}
