@@ -1,8 +1,9 @@
 // Reads a film from its file, which README.md describes.
+import graph { Graph }
 import unicode
 import ./blocks { Block, Field, Kind, Mistake }
 import ./clock { Window }
-import ./film { Actor, ActorId, Calendar, Day, Film, Place, PlaceId, Scene }
+import ./film { Actor, ActorId, Calendar, Change, Day, Film, Place, PlaceId, Scene, SceneId }
 import ./values
 
 const usual_hours = Window { from: 7 * 60, length: 16 * 60 }
@@ -90,6 +91,56 @@ fn read_scene(block: Block, actors: Names, places: Names) -> Scene {
   }
 }
 
+fn change_named(edit changes: Map<Text, Change>, name: Str, field: Field) -> edit Change
+    fails Mistake {
+  changes.get(unicode.name_key(name)) else fail field.mistake("no scene has \"makes: {name}\"")
+}
+
+fn read_changes(scenes: [Block]) -> List<Change> {
+  var changes = Map<Text, Change>()
+  for index, block in scenes {
+    field = block.optional("makes") else continue
+    for name in field.items() {
+      key = unicode.name_key(name)
+      if changes.has(key) { fail field.mistake("{name} can only happen once") }
+      changes[key] = Change { name, made_by: SceneId(index) }
+    }
+  }
+
+  for index, block in scenes {
+    scene = SceneId(index)
+    if block.optional("before") is some(field) {
+      for name in field.items() {
+        edit change = change_named(edit changes, name, field)
+
+        // The scene that wrecks a set may well say that it needs the set intact.
+        if scene != change.made_by { change.before.push_unique(scene) }
+      }
+    }
+
+    if block.optional("after") is some(field) {
+      for name in field.items() {
+        change_named(edit changes, name, field).after.push_unique(scene)
+      }
+    }
+  }
+
+  changes.values()
+}
+
+// Refuses changes that no shooting order could respect.
+fn refuse_circles(film: Film, scenes: [Block]) {
+  waits_for = Graph.of_lists(film.prerequisites().items.map(ids => ids.map(id => Int(id))))
+  _ = waits_for.reverse_toposort() catch circle {
+    first = circle.nodes[0]
+    labels = (circle.nodes + [first]).map(node => film.scenes[SceneId(node)].label)
+    fail Mistake {
+      line: scenes[first].line,
+      message: "the one-way changes go in a circle: scene {labels.join(" must follow scene ")}",
+    }
+  }
+}
+
 pub fn read_film(text: Str) -> Film {
   all = blocks.split(text)
   var film = read_settings(all)
@@ -104,12 +155,15 @@ pub fn read_film(text: Str) -> Film {
     film.places.push(read_place(block, film.calendar.days))
   }
 
+  scenes = all.filter(each => each.kind == :scene)
   var labels = Names { kind: :scene }
-  for block in all.filter(each => each.kind == :scene) {
+  for block in scenes {
     scene = read_scene(block, actors, places)
     labels.add(scene.label, block.line)
     film.scenes.push(scene)
   }
 
+  film.changes = read_changes(scenes)
+  refuse_circles(film, scenes)
   film
 }

@@ -95,3 +95,39 @@ test "days have to be within the shoot" {
   days = each("0", "10", "3-2", "1-10", "1-", "Monday", "99999999999999999999")
   expect mistake_in("off: {days}").starts_with("5: off: expected days from 1 to 9")
 }
+
+// A place, and then a scene for each item, which holds that scene's lines about changes.
+fn scenes_with(lines: [Str]) -> Text {
+  var text = "place Pier\n"
+  for index, line in lines {
+    text.add("scene {index + 1}\nplace: Pier\nlength: 1h\n{line}\n")
+  }
+
+  text
+}
+
+test "a change knows the scenes on each side of it" {
+  film = read_film(
+    settings + scenes_with(["after: haircut", "makes: Haircut\nbefore: haircut", "before: HAIRCUT"])
+  )
+  expect film.changes
+    == [Change { name: "Haircut", made_by: SceneId(1), before: [SceneId(2)], after: [SceneId(0)] }]
+  expect film.prerequisites().items.map(ids => ids.map(id => Int(id))) == [[1], [2], []]
+}
+
+test "a misspelled change isn't ignored" {
+  key = each("before", "after")
+  expect mistake_in(scenes_with(["makes: haircut", "{key}: harcut"]))
+    == "13: {key}: no scene has \"makes: harcut\""
+}
+
+expect mistake_in(scenes_with(["makes: fire", "makes: fire"]))
+  == "13: makes: fire can only happen once"
+
+test "changes that go in a circle are refused" {
+  expect mistake_in(scenes_with(["makes: fire\nbefore: haircut", "makes: haircut\nbefore: fire"]))
+    == "6: the one-way changes go in a circle: scene 1 must follow scene 2 must follow scene 1"
+  expect mistake_in(scenes_with(["makes: fire\nafter: fire"]))
+    == "6: the one-way changes go in a circle: scene 1 must follow scene 1"
+  expect mistake_in(scenes_with(["makes: fire", "before: fire\nafter: fire"])).contains("circle")
+}

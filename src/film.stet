@@ -31,6 +31,14 @@ pub data Scene {
   light: Light,
 }
 
+// Something that can't be undone, such as a haircut or a wrecked set.
+pub data Change {
+  name: Text,
+  made_by: SceneId,
+  before: List<SceneId> = [],  // the other scenes that need it not to have happened yet
+  after: List<SceneId> = [],   // the scenes that need it to have happened
+}
+
 pub data Calendar {
   days: Day,
   days_off: List<Day>,
@@ -49,6 +57,7 @@ pub data Film {
   actors: List<Actor> = [],
   places: List<Place> = [],
   scenes: List<Scene> = [],
+  changes: List<Change> = [],
 }
 
 pub fn Calendar.is_shooting_day(self, day: Day) -> Bool { day <= @days and not @days_off.has(day) }
@@ -60,4 +69,15 @@ pub fn Calendar.hours_of(self, light: Light) -> Window {
     :night => @daylight.opposite()
     :any => clock.all_day
   }
+}
+
+// For each scene, the scenes that have to be shot before it.
+pub fn Film.prerequisites(self) -> SideTable<SceneId, List<SceneId>> {
+  var earlier = SideTable<SceneId, List<SceneId>>.filled(@scenes, [])
+  for change in @changes {
+    earlier[change.made_by].extend(change.before)
+    for scene in change.after { earlier[scene].push(change.made_by) }
+  }
+
+  earlier
 }
