@@ -1,0 +1,231 @@
+// The rules of a shoot. Only `approve` can make a Schedule, and only a Schedule can be printed, so
+// no mistake in the search can reach a call sheet.
+import ./clock { Time, minutes_per_day }
+import ./film { ActorId, Day, Film, SceneId }
+
+// When one scene is shot.
+pub data Shot { scene: SceneId, day: Day, start: Time, end: Time }
+
+pub type Schedule { pub readonly film: Film, pub readonly shots: List<Shot> }
+  claim all_possible(@film, @shots)
+  claim none_repeated(@shots)
+  claim in_order(@film, @shots)
+  claim changes_respected(@film, @shots)
+  claim actors_rested(@film, @shots)
+  claim days_short_enough(@film, @shots)
+
+// The minutes from the end of one shot to the start of another.
+spec fn time_between(first: Shot, second: Shot) -> Int {
+  24 * 60 * (second.day - first.day) + second.start - first.end
+}
+
+pub spec fn acts_in(film: Film, actor: ActorId, shot: Shot) -> Bool {
+  film.scenes.get(Int(shot.scene)) is some(scene) and scene.cast.has(actor)
+}
+
+pub spec fn is_move(film: Film, first: Shot, second: Shot) -> Bool {
+  film.scenes.get(Int(first.scene)) is some(from)
+    and film.scenes.get(Int(second.scene)) is some(to)
+    and from.place != to.place
+}
+
+// A scene gets its full length, in working hours, in its light and while its place is lent.
+spec fn is_possible(film: Film, shot: Shot) -> Bool {
+  scene = film.scenes.get(Int(shot.scene)) else return false
+  place = film.places.get(Int(scene.place)) else return false
+  calendar = film.calendar
+  shot.end == shot.start + scene.length
+    and shot.day <= calendar.days
+    and not calendar.days_off.has(shot.day)
+    and place.days.has(shot.day)
+    and calendar.hours.from <= shot.start
+    and shot.end <= calendar.hours.from + calendar.hours.length
+    and every minute in shot.start..shot.end {
+      place.hours.has_minute(minute)
+        and (scene.light != :day or calendar.daylight.has_minute(minute))
+        and (scene.light != :night or not calendar.daylight.has_minute(minute))
+    }
+}
+
+spec fn all_possible(film: Film, shots: [Shot]) -> Bool {
+  every shot in shots { is_possible(film, shot) }
+}
+
+spec fn none_repeated(shots: [Shot]) -> Bool {
+  every i in 0..shots.size {
+    every j in 0..i { shots[j].scene != shots[i].scene }
+  }
+}
+
+// Each shot ends before any later one in the list starts, with time to move if the place differs.
+spec fn in_order(film: Film, shots: [Shot]) -> Bool {
+  every i in 0..shots.size {
+    every j in 0..i {
+      shots[j].day <= shots[i].day
+        and time_between(shots[j], shots[i])
+          >= if is_move(film, shots[j], shots[i]) { film.move_time } else { 0 }
+    }
+  }
+}
+
+// If `second` is shot at all, then `first` has been shot by then.
+spec fn comes_first(shots: [Shot], first: SceneId, second: SceneId) -> Bool {
+  every i in 0..shots.size {
+    if shots[i].scene == second {
+      any j in 0..i { shots[j].scene == first }
+    }
+  }
+}
+
+spec fn changes_respected(film: Film, shots: [Shot]) -> Bool {
+  every change in film.changes {
+    (every scene in change.before { comes_first(shots, scene, change.made_by) })
+      and (every scene in change.after { comes_first(shots, change.made_by, scene) })
+  }
+}
+
+spec fn actors_rested(film: Film, shots: [Shot]) -> Bool {
+  every first in shots {
+    every second in shots {
+      every actor: ActorId {
+        if first.day < second.day and acts_in(film, actor, first) and acts_in(film, actor, second) {
+          time_between(first, second) >= film.rest
+        }
+      }
+    }
+  }
+}
+
+spec fn days_short_enough(film: Film, shots: [Shot]) -> Bool {
+  every first in shots {
+    every last in shots {
+      if first.day == last.day { last.end - first.start <= film.longest_day }
+    }
+  }
+}
+
+pub type BrokenRule = impossible_time | repeated | overlap | change | rest | long_day
+
+pub fn approve(take film: Film, take shots: List<Shot>) -> Schedule {
+  claim if succeeds { result.film == old film and result.shots == old shots }
+
+  if not shots.all(shot => can_be_shot(film, shot)) { fail BrokenRule.impossible_time }
+  if has_repeat(shots) { fail BrokenRule.repeated }
+  if has_overlap(film, shots) { fail BrokenRule.overlap }
+  if breaks_change(film, shots) { fail BrokenRule.change }
+  if cuts_rest(film, shots) { fail BrokenRule.rest }
+  if has_long_day(film, shots) { fail BrokenRule.long_day }
+  Schedule { film, shots }
+}
+
+fn gap(first: Shot, second: Shot) -> Int {
+  (second.day * minutes_per_day + second.start) - (first.day * minutes_per_day + first.end)
+}
+
+fn can_be_shot(film: Film, shot: Shot) -> Bool {
+  claim if result { is_possible(film, shot) }
+
+  scene = film.scenes[shot.scene]
+  place = film.places[scene.place]
+  calendar = film.calendar
+  shot.end - shot.start == scene.length
+    and calendar.is_shooting_day(shot.day)
+    and place.days.has(shot.day)
+    and calendar.hours.from <= shot.start
+    and shot.end <= calendar.hours.end()
+    and place.hours.covers(shot.start, scene.length)
+    and calendar.hours_of(scene.light).covers(shot.start, scene.length)
+}
+
+fn has_repeat(shots: [Shot]) -> Bool {
+  claim result == not none_repeated(shots)
+
+  for at, shot in shots {
+    if shots[..at].any(earlier => earlier.scene == shot.scene) { return true }
+  }
+
+  false
+}
+
+fn has_overlap(film: Film, shots: [Shot]) -> Bool {
+  claim result == not in_order(film, shots)
+
+  for at, shot in shots {
+    for earlier in shots[..at] {
+      moved = film.scenes[earlier.scene].place != film.scenes[shot.scene].place
+      needed = if moved { film.move_time } else { 0 }
+      if earlier.day > shot.day or gap(earlier, shot) < needed { return true }
+    }
+  }
+
+  false
+}
+
+fn is_too_early(shots: [Shot], scene: SceneId, prerequisite: SceneId) -> Bool {
+  claim result == not comes_first(shots, prerequisite, scene)
+
+  for shot in shots {
+    if shot.scene == scene { return true }
+    if shot.scene == prerequisite { return false }
+  }
+
+  false
+}
+
+fn breaks_change(film: Film, shots: [Shot]) -> Bool {
+  claim result == not changes_respected(film, shots)
+
+  film.changes.any(change => {
+    change.before.any(scene => is_too_early(shots, change.made_by, scene))
+      or change.after.any(scene => is_too_early(shots, scene, change.made_by))
+  })
+}
+
+fn cuts_rest(film: Film, shots: [Shot]) -> Bool {
+  claim if not result { actors_rested(film, shots) }
+
+  for first in shots {
+    for second in shots {
+      if first.day >= second.day or gap(first, second) >= film.rest { continue }
+      cast = film.scenes[first.scene].cast
+      if film.scenes[second.scene].cast.any(actor => cast.has(actor)) { return true }
+    }
+  }
+
+  false
+}
+
+fn has_long_day(film: Film, shots: [Shot]) -> Bool {
+  claim result == not days_short_enough(film, shots)
+
+  shots.any(
+    first => shots.any(last => first.day == last.day and last.end - first.start > film.longest_day)
+  )
+}
+
+pub fn Schedule.has_scene(self, scene: SceneId) -> Bool {
+  claim result == any shot in @shots { shot.scene == scene }
+
+  @shots.any(shot => shot.scene == scene)
+}
+
+// The scenes that don't fit, in the order of the file.
+pub fn Schedule.left_out(self) -> List<SceneId> {
+  // Together with `none_repeated`: every scene is shot once or listed once, and never both.
+  claim every scene: SceneId {
+    result.has(scene) == (Int(scene) < @film.scenes.size and not @has_scene(scene))
+  }
+
+  claim every i in 1..result.size { result[i - 1] < result[i] }
+
+  var missing = List<SceneId>()
+  for index in 0..@film.scenes.size {
+    invariant every scene: SceneId {
+      missing.has(scene) == (Int(scene) < index and not @has_scene(scene))
+    }
+
+    if not @has_scene(SceneId(index)) { missing.push(SceneId(index)) }
+  }
+
+  missing
+}
