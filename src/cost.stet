@@ -56,7 +56,7 @@ fn count_moves(schedule: Schedule) -> Size {
   shots = schedule.shots
   var moves = 0
   for at in 1..shots.size {
-    if film.scenes[shots[at - 1].scene].place != film.scenes[shots[at].scene].place { moves += 1 }
+    if film.is_move(shots[at - 1].scene, shots[at].scene) { moves += 1 }
   }
 
   moves

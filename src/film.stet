@@ -62,6 +62,10 @@ pub data Film {
 
 pub fn Calendar.is_shooting_day(self, day: Day) -> Bool { day <= @days and not @days_off.has(day) }
 
+pub fn Calendar.shooting_days(self) -> List<Day> {
+  List.filled_by(@days, index => Day(index + 1)).filter(day => @is_shooting_day(day))
+}
+
 // The part of each day that has the light which a scene needs.
 pub fn Calendar.hours_of(self, light: Light) -> Window {
   match light {
@@ -69,6 +73,18 @@ pub fn Calendar.hours_of(self, light: Light) -> Window {
     :night => @daylight.opposite()
     :any => clock.all_day
   }
+}
+
+pub fn Film.scene_ids(self) -> List<SceneId> {
+  List.filled_by(@scenes.size, index => SceneId(index))
+}
+
+pub fn Film.is_move(self, from: SceneId, to: SceneId) -> Bool {
+  @scenes[from].place != @scenes[to].place
+}
+
+pub fn Film.time_to_move(self, from: SceneId, to: SceneId) -> Minutes {
+  if @is_move(from, to) { @move_time } else { 0 }
 }
 
 // For each scene, the scenes that have to be shot before it.

@@ -1,4 +1,5 @@
 // Films and shots for the other modules' tests.
+import random { Rng }
 import ./breakdown
 import ./clock
 import ./film { Day, Film, SceneId }
@@ -49,4 +50,50 @@ pub fn haircut() -> Film { breakdown.read_film(haircut_text) }
 pub fn shot(number: Int, day: Day, times: Str) -> Shot {
   window = clock.parse_window(times) else panic("a test gives valid times")
   Shot { scene: SceneId(number - 1), day, start: window.from, end: window.end() }
+}
+
+fn one_of(edit rng: Rng, choices: [Str]) -> Text { Text(choices[rng.below(choices.size)]) }
+
+// A film in which the rules often get in each other's way, with hours around the clock.
+pub fn awkward_text(seed: Int, scenes: Int, days: Day) -> Text {
+  var rng = random.new(seed)
+  var text = """
+    film Awkward
+    days: {days}
+    off: {if rng.chance(0.2) { "{rng.between(1, days)}" } else { "" }}
+    hours: {one_of(edit rng, ["07:00-23:00", "05:00-03:00", "00:00-24:00", "14:00-09:00"])}
+    daylight: {one_of(edit rng, ["07:00-18:00", "09:00-15:30", "04:00-22:00"])}
+    longest day: {one_of(edit rng, ["6h", "10h", "12h", "24h"])}
+    rest: {one_of(edit rng, ["0m", "12h", "16h", "24h"])}
+    move time: {one_of(edit rng, ["0m", "1h", "3h"])}
+    move cost: {one_of(edit rng, ["0", "40", "300"])}
+
+    """
+  for name in ["A", "B", "C"] {
+    text.add("actor {name}\nrate: {one_of(edit rng, ["0", "62.50", "100", "250"])}\n")
+    text.add("place {name}\n")
+    if rng.chance(0.3) {
+      text.add("days: {rng.between(1, days)}, {rng.between(1, days)}\n")
+    }
+
+    if rng.chance(0.3) {
+      text.add("hours: {one_of(edit rng, ["09:00-17:00", "20:00-10:00"])}\n")
+    }
+  }
+
+  // The first scene makes a change, which some others come before or after.
+  for number in 1..=scenes {
+    text.add("scene {number}\nplace: {one_of(edit rng, ["A", "B", "C"])}\n")
+    text.add("cast: {one_of(edit rng, ["", "A", "B", "C", "A, B", "B, C", "A, B, C"])}\n")
+    text.add("length: {one_of(edit rng, ["30m", "1h", "2h", "3h", "4h30m"])}\n")
+    text.add("light: {one_of(edit rng, ["day", "night", "any"])}\n")
+    key = if number == 1 { "makes" } else { one_of(edit rng, ["before", "after", "", ""]) }
+    if not key.is_empty() { text.add("{key}: fire\n") }
+  }
+
+  text
+}
+
+pub fn awkward(seed: Int, scenes: Int, days: Day) -> Film {
+  breakdown.read_film(awkward_text(seed, scenes, days))
 }

@@ -152,8 +152,7 @@ fn has_overlap(film: Film, shots: [Shot]) -> Bool {
 
   for at, shot in shots {
     for earlier in shots[..at] {
-      moved = film.scenes[earlier.scene].place != film.scenes[shot.scene].place
-      needed = if moved { film.move_time } else { 0 }
+      needed = film.time_to_move(earlier.scene, shot.scene)
       if earlier.day > shot.day or gap(earlier, shot) < needed { return true }
     }
   }

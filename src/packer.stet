@@ -1,0 +1,126 @@
+// Packs scenes into days in the order that it's offered them, each as early as the rules allow.
+import ./clock { Time, minutes_per_day }
+import ./film { ActorId, Day, Film, SceneId }
+import ./openings { Openings }
+import ./schedule { Shot }
+
+pub type Packer {
+  film: read Film,
+  openings: SideTable<SceneId, Openings>,
+  prerequisites: SideTable<SceneId, List<SceneId>>,
+  is_shot: SideTable<SceneId, Bool>,
+  rested_at: SideTable<ActorId, Int>,  // when the rest after an earlier day ends, by `moment`
+  day: Day = 1,
+  first_today: Size = 0,  // where this day starts in `shots`
+  pub readonly shots: List<Shot> = [],
+}
+
+// Puts the times of all days on one scale.
+pub fn moment(day: Day, time: Time) -> Int { day * minutes_per_day + time }
+
+pub fn Packer.new(film: Film) -> Packer {
+  Packer {
+    film,
+    openings: openings.of_scenes(film),
+    prerequisites: film.prerequisites(),
+    is_shot: SideTable<SceneId, Bool>.filled(film.scenes, false),
+    rested_at: SideTable<ActorId, Int>.filled(film.actors, 0),
+  }
+}
+
+// Wraps the current day, and goes on to a later one.
+pub fn Packer.start_day(edit self, day: Day) {
+  for shot in @shots[@first_today..] {
+    for actor in @film.scenes[shot.scene].cast {
+      @rested_at[actor] = moment(shot.day, shot.end) + @film.rest
+    }
+  }
+
+  @day = day
+  @first_today = @shots.size
+}
+
+// Adds a scene to the end of the current day. If there's no way to, it changes nothing.
+pub fn Packer.add(edit self, scene: SceneId) -> Bool {
+  if @is_shot[scene] or not @openings[scene].has_day(@day) { return false }
+  if not @prerequisites[scene].all(earlier => @is_shot[earlier]) { return false }
+  @shots.push(@earliest_shot(scene, @shots.size, 0) else return false)
+
+  call = @shots[@first_today].start
+  if not @shorten_day() {
+    _ = @shots.pop()
+    if not @call_at(call) { panic("the day fitted before this scene was added") }
+    return false
+  }
+
+  @is_shot[scene] = true
+  true
+}
+
+// The earliest shot of a scene today, if it follows the first `position` shots.
+fn Packer.earliest_shot(self, id: SceneId, position: Size, call: Int) -> Shot? {
+  scene = @film.scenes[id]
+  var ready = moment(@day, 0) + call
+  if position > 0 {
+    previous = @shots[position - 1]
+    ready = max(ready, moment(previous.day, previous.end) + @film.time_to_move(previous.scene, id))
+  }
+
+  for actor in scene.cast { ready = max(ready, @rested_at[actor]) }
+  start = try @openings[id].earliest(ready - moment(@day, 0))
+  Shot { scene: id, day: @day, start, end: start + scene.length }
+}
+
+// Times today's shots again, with none before `call`. Returns false if one no longer fits.
+fn Packer.call_at(edit self, call: Int) -> Bool {
+  for at in @first_today..@shots.size {
+    @shots[at] = @earliest_shot(@shots[at].scene, at, call) else return false
+  }
+
+  true
+}
+
+// A day that's too long may be saved by a later call, if it includes a wait, as for nightfall.
+fn Packer.shorten_day(edit self) -> Bool {
+  loop {
+    call = @shots[@shots.size - 1].end - @film.longest_day
+    if call <= @shots[@first_today].start { return true }
+    if not @has_wait() or not @call_at(call) { return false }
+  }
+}
+
+// Whether some of today is spent neither shooting nor moving.
+fn Packer.has_wait(self) -> Bool {
+  for at in @first_today + 1..@shots.size {
+    previous = @shots[at - 1]
+    shot = @shots[at]
+    if shot.start > previous.end + @film.time_to_move(previous.scene, shot.scene) { return true }
+  }
+
+  false
+}
+
+// Offers the scenes again and again, since adding one can free another that waits for it.
+fn Packer.add_all_that_fit(edit self, scenes: [SceneId]) {
+  loop {
+    before = @shots.size
+    for scene in scenes { _ = @add(scene) }
+    if @shots.size == before { return }
+  }
+}
+
+// Fills each day in turn, a place at a time, with no thought for the actors' pay.
+pub fn first_draft(film: Film) -> List<Shot> {
+  all = film.scene_ids().sorted_by(id => Int(film.scenes[id].place))
+
+  // A night scene that went in first would use up the day.
+  by_day = all.filter(id => film.scenes[id].light != :night)
+  var packer = Packer.new(film)
+  for day in film.calendar.shooting_days() {
+    packer.start_day(day)
+    packer.add_all_that_fit(by_day)
+    packer.add_all_that_fit(all)
+  }
+
+  packer.shots
+}
