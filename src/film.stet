@@ -60,6 +60,10 @@ pub data Film {
   changes: List<Change> = [],
 }
 
+pub fn Scene.name(self) -> Text {
+  if @title.is_empty() { @label } else { "{@label} {@title}" }
+}
+
 pub fn Calendar.is_shooting_day(self, day: Day) -> Bool { day <= @days and not @days_off.has(day) }
 
 pub fn Calendar.shooting_days(self) -> List<Day> {
@@ -77,6 +81,10 @@ pub fn Calendar.hours_of(self, light: Light) -> Window {
 
 pub fn Film.scene_ids(self) -> List<SceneId> {
   List.filled_by(@scenes.size, index => SceneId(index))
+}
+
+pub fn Film.labels(self, ids: [SceneId]) -> Text {
+  ids.map(id => Text(@scenes[id].label)).join(", ")
 }
 
 pub fn Film.is_move(self, from: SceneId, to: SceneId) -> Bool {

@@ -1,0 +1,93 @@
+// The sheet for each day: what's shot when, and when each actor is needed.
+import time
+import ./clock { range_text, time_text }
+import ./film { ActorId, Calendar, Day, Film, Scene }
+import ./layout
+import ./schedule { Schedule, Shot }
+
+const weekdays = ["Mon", "Tue", "Wed", "Thu", "Fri", "Sat", "Sun"]
+
+fn heading(calendar: Calendar, day: Day) -> Text {
+  first = calendar.first_date else return "DAY {day}"
+  date = first.plus_days(day - 1) else panic("the last date was checked when it was read")
+  month = time.month_names[date.month - 1].first_bytes(3)
+  "DAY {day}, {weekdays[date.weekday() - 1]} {date.day} {month} {date.year}"
+}
+
+fn place_name(film: Film, shot: Shot) -> Str { film.places[film.scenes[shot.scene].place].name }
+
+fn running_order(film: Film, shots: [Shot]) -> Text {
+  var rows: List<List<Text>> = [["Time", "Scene", "Place", "Light", "Cast"]]
+  for at, shot in shots {
+    if at > 0 and film.is_move(shots[at - 1].scene, shot.scene) {
+      leaving = shots[at - 1].end
+      rows.push([range_text(leaving, leaving + film.move_time), "(move)", place_name(film, shot)])
+    }
+
+    scene = film.scenes[shot.scene]
+    rows.push([
+      range_text(shot.start, shot.end),
+      scene.name(),
+      place_name(film, shot),
+      scene.light.name,
+      scene.cast.map(actor => Text(film.actors[actor].name)).join(", "),
+    ])
+  }
+
+  layout.columns(rows)
+}
+
+fn cast_calls(film: Film, shots: [Shot]) -> Text {
+  var rows: List<List<Text>> = [["Actor", "Call", "Wrap", "Scenes"]]
+  for id: ActorId, actor in film.actors {
+    own = shots.filter(shot => film.scenes[shot.scene].cast.has(id))
+    if own.is_empty() { continue }
+    rows.push([
+      actor.name,
+      time_text(own[0].start),
+      time_text(own[own.size - 1].end),
+      film.labels(own.map(shot => shot.scene)),
+    ])
+  }
+
+  if rows.size == 1 { "" } else { "\n{layout.columns(rows)}" }
+}
+
+// Warns of the day's one-way changes, since there can be no retakes after them.
+fn warnings(film: Film, shots: [Shot]) -> Text {
+  var text = ""
+  for shot in shots {
+    for change in film.changes.filter(each => each.made_by == shot.scene) {
+      text.add("  ! One-way change in scene {film.scenes[shot.scene].label}: {change.name}.")
+      if not change.before.is_empty() {
+        text.add(" First be sure of the footage for {film.labels(change.before)}.")
+      }
+
+      text.add("\n")
+    }
+  }
+
+  if text.is_empty() { "" } else { "\n{text}" }
+}
+
+fn call_sheet(schedule: Schedule, day: Day) -> Text {
+  film = schedule.film
+  title = heading(film.calendar, day)
+  if not film.calendar.is_shooting_day(day) { return "{title}: day off\n" }
+  shots = schedule.shots.filter(shot => shot.day == day)
+  first = shots.first() else return "{title}: nothing to shoot\n"
+
+  var text =
+    "{title}\n  Call {time_text(first.start)}, wrap {time_text(shots[shots.size - 1].end)}."
+  text.add(" Daylight {film.calendar.daylight.range_text()}.")
+  if schedule.shots.last_where(shot => shot.day < day) is some(previous)
+      and film.is_move(previous.scene, first.scene) {
+    text.add(" Move from {place_name(film, previous)} before the call.")
+  }
+
+  "{text}\n\n{running_order(film, shots)}{cast_calls(film, shots)}{warnings(film, shots)}"
+}
+
+pub fn all_days(schedule: Schedule) -> Text {
+  List.filled_by(schedule.film.calendar.days, index => call_sheet(schedule, index + 1)).join("\n")
+}

@@ -1,0 +1,45 @@
+import ./samples { haircut, shot }
+import ./schedule { approve }
+
+test "each day has a sheet, with its moves, calls and one-way changes" {
+  shots: List<Shot> = [
+    shot(1, 1, "16:00-18:00"),
+    shot(2, 1, "19:00-20:00"),
+    shot(3, 1, "22:00-01:00"),
+    shot(4, 4, "09:00-10:00"),
+  ]
+  expect all_days(approve(haircut(), shots)) == """
+    DAY 1, Mon 1 Mar 2027
+      Call 16:00, wrap 01:00+1. Daylight 07:00-18:00.
+
+      Time           Scene         Place  Light  Cast
+      16:00-18:00    1 Long hair   Pier   day    Mara
+      18:00-19:00    (move)        Flat
+      19:00-20:00    2 Scissors    Flat   any    Mara, Jon
+      22:00-01:00+1  3 Short hair  Flat   night  Mara
+
+      Actor  Call   Wrap     Scenes
+      Mara   16:00  01:00+1  1, 2, 3
+      Jon    19:00  20:00    2
+
+      ! One-way change in scene 2: haircut. First be sure of the footage for 1.
+
+    DAY 2, Tue 2 Mar 2027: nothing to shoot
+
+    DAY 3, Wed 3 Mar 2027: day off
+
+    DAY 4, Thu 4 Mar 2027
+      Call 09:00, wrap 10:00. Daylight 07:00-18:00. Move from Flat before the call.
+
+      Time         Scene        Place  Light  Cast
+      09:00-10:00  4 Jon alone  Pier   any    Jon
+
+      Actor  Call   Wrap   Scenes
+      Jon    09:00  10:00  4
+
+    DAY 5, Fri 5 Mar 2027: nothing to shoot
+
+    """
+}
+
+expect heading(Calendar { ..haircut().calendar, first_date: none }, 2) == "DAY 2"
