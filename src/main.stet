@@ -5,8 +5,8 @@ import cli
 import io
 import system
 import ./breakdown
-import ./call_sheets
 import ./packer
+import ./report
 import ./schedule
 
 // Orders a film's scenes into shooting days, and prints the call sheets.
@@ -37,7 +37,7 @@ fn main() -> u8 {
 
   shots = packer.first_draft(film)
   plan = schedule.approve(film, shots) catch rule { panic("the planner broke a rule: {rule}") }
-  io.with_stdout(add => add(call_sheets.all_days(plan))) catch e {
+  io.with_stdout(add => add(report.whole(plan))) catch e {
     return stop(:output_lost, "the output is incomplete: {e.text()}")
   }
 

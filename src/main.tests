@@ -14,6 +14,8 @@ test "a film is read from a file or from standard input" with scenarios {
   with_tool(() => {
     result = run_command("haircut")
     expect result.exit_code == 0 and result.stderr == "" and result.stdout.contains("2 Scissors")
+    expect result.stdout.starts_with("The Haircut\n4 of 4 scenes in 1 shooting day\n\nDAY 1")
+    expect result.stdout.contains("WHO WORKS") and result.stdout.ends_with(" 212.50\n")
     expect run_command("-", input: haircut_text) == result
   })
 }
@@ -42,7 +44,7 @@ test "a damaged file is planned or refused" (position: u16, new_byte: u8?) {
   index = Int(position) % input.size
   if new_byte is some(byte) { input[index] = byte } else { input.truncate(index) }
   film = breakdown.read_film(input.utf8_lossy()) catch _ { return }
-  _ = call_sheets.all_days(schedule.approve(film, packer.first_draft(film)))
+  _ = report.whole(schedule.approve(film, packer.first_draft(film)))
 }
 
 test "a reader that goes away ends the tool with 141" with scenarios {
