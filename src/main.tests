@@ -22,7 +22,9 @@ test "a film is read from a file or from standard input" with scenarios {
 
 test "the exit code is 1 if a scene doesn't fit" with scenarios {
   with_tool(() => {
-    expect run_command("-", input: haircut_text.replace("3h", "13h")).exit_code == 1
+    result = run_command("-", input: haircut_text.replace("3h", "13h"))
+    expect result.exit_code == 1 and result.stdout.contains("3 of 4 scenes")
+    expect result.stdout.contains("NOT FITTING\n  3 Short hair")
   })
 }
 

@@ -43,3 +43,7 @@ pub fn Openings.earliest(self, from: Int) -> Time? {
 
   none
 }
+
+pub fn Openings.has_any_day(self) -> Bool { @is_open_on.has(true) }
+
+pub fn Openings.has_any_time(self) -> Bool { not @starts.is_empty() }

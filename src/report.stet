@@ -2,6 +2,7 @@
 import ./call_sheets
 import ./chart
 import ./cost
+import ./left_out
 import ./schedule { Schedule }
 
 fn summary(schedule: Schedule) -> Text {
@@ -17,5 +18,6 @@ pub fn whole(schedule: Schedule) -> Text {
   var sections: List<Text> = [summary(schedule), call_sheets.all_days(schedule)]
   if not film.actors.is_empty() { sections.push(chart.who_works(film, bill)) }
   sections.push(chart.totals(film, bill))
+  if not schedule.left_out().is_empty() { sections.push(left_out.list(schedule)) }
   sections.join("\n")
 }

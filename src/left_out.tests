@@ -1,0 +1,30 @@
+import ./breakdown
+import ./packer
+import ./samples { haircut_text }
+import ./schedule { approve }
+
+// The list for the sample film, with one piece of its text replaced.
+fn list_with(piece: Str, replacement: Str) -> Text {
+  film = breakdown.read_film(haircut_text.replace(piece, replacement))
+  list(approve(film, packer.first_draft(film)))
+}
+
+test "a scene that doesn't fit holds back the change, and the scenes after that" {
+  expect list_with("length: 2h", "length: 11h30m") == """
+    NOT FITTING
+      1 Long hair   no 11h30m stretch is within working hours 06:00-02:00+1, daylight 07:00-18:00, Pier 06:00-23:00
+      2 Scissors    held back, since "haircut" has to wait for 1
+      3 Short hair  needs "haircut" from 2, which doesn't fit
+
+    """
+}
+
+test "each obstacle is named" {
+  expect list_with("length: 3h", "length: 13h")
+    == "NOT FITTING\n  3 Short hair  takes 13h, and the longest day is 12h\n"
+  expect list_with("length: 3h", "length: 9h").contains("02:00+1, darkness 18:00-07:00+1\n")
+  expect list_with("days: 1-4", "days: 3")
+    .contains("Jon alone   Pier isn't lent on any shooting day")
+  expect list_with("off: 3", "off: 2-5\nlongest day: 6h")
+    == "NOT FITTING\n  3 Short hair  no room was found for its 3h\n"
+}
