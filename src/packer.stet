@@ -2,10 +2,12 @@
 import ./clock { Time, minutes_per_day }
 import ./film { ActorId, Day, Film, SceneId }
 import ./openings { Openings }
+import ./order { Order }
 import ./schedule { Shot }
 
 pub type Packer {
   film: read Film,
+  shooting_days: List<Day>,
   openings: SideTable<SceneId, Openings>,
   prerequisites: SideTable<SceneId, List<SceneId>>,
   is_shot: SideTable<SceneId, Bool>,
@@ -21,6 +23,7 @@ pub fn moment(day: Day, time: Time) -> Int { day * minutes_per_day + time }
 pub fn Packer.new(film: Film) -> Packer {
   Packer {
     film,
+    shooting_days: film.calendar.shooting_days(),
     openings: openings.of_scenes(film),
     prerequisites: film.prerequisites(),
     is_shot: SideTable<SceneId, Bool>.filled(film.scenes, false),
@@ -28,8 +31,21 @@ pub fn Packer.new(film: Film) -> Packer {
   }
 }
 
+// Starts afresh, and shoots each scene on the day that an order wants, or not at all.
+pub fn Packer.pack(edit self, order: Order) {
+  for edit is_shot in @is_shot.items { is_shot = false }
+  for edit rested_at in @rested_at.items { rested_at = 0 }
+  @shots.clear()
+  @first_today = 0
+  for at, scenes in order.days {
+    if scenes.is_empty() { continue }
+    @start_day(@shooting_days[at])
+    for scene in scenes { _ = @add(scene) }
+  }
+}
+
 // Wraps the current day, and goes on to a later one.
-pub fn Packer.start_day(edit self, day: Day) {
+fn Packer.start_day(edit self, day: Day) {
   for shot in @shots[@first_today..] {
     for actor in @film.scenes[shot.scene].cast {
       @rested_at[actor] = moment(shot.day, shot.end) + @film.rest
@@ -41,7 +57,7 @@ pub fn Packer.start_day(edit self, day: Day) {
 }
 
 // Adds a scene to the end of the current day. If there's no way to, it changes nothing.
-pub fn Packer.add(edit self, scene: SceneId) -> Bool {
+fn Packer.add(edit self, scene: SceneId) -> Bool {
   if @is_shot[scene] or not @openings[scene].has_day(@day) { return false }
   if not @prerequisites[scene].all(earlier => @is_shot[earlier]) { return false }
   @shots.push(@earliest_shot(scene, @shots.size, 0) else return false)
