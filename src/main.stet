@@ -5,14 +5,18 @@ import cli
 import io
 import system
 import ./breakdown
-import ./packer
 import ./report
 import ./schedule
+import ./search
 
 // Orders a film's scenes into shooting days, and prints the call sheets.
 data Options {
   file: cli.FileOrDash,  // the film's actors, places and scenes, or - for standard input
+  effort: Effort = 1,    // search N times as long
+  seed: Int = 1,         // another number may give another plan
 }
+
+type Effort = Int where 1 <= it <= 1_000_000
 
 Options is cli.Cli { file as "FILE" }
 
@@ -35,7 +39,7 @@ fn main() -> u8 {
   text = input.utf8() else return stop(:bad_input, "the file has to be plain text, in UTF-8")
   film = breakdown.read_film(text) catch e { return stop(:bad_input, "line {e.line}: {e.message}") }
 
-  shots = packer.first_draft(film)
+  shots = search.best_shots(film, search.usual_steps(film) * options.effort, options.seed)
   plan = schedule.approve(film, shots) catch rule { panic("the planner broke a rule: {rule}") }
   io.with_stdout(add => add(report.whole(plan))) catch e {
     return stop(:output_lost, "the output is incomplete: {e.text()}")

@@ -1,0 +1,147 @@
+// Looks for the best order, by simulated annealing: it keeps any change that helps, and also some
+// that hurt, fewer and fewer as it cools. It first makes room for scenes, and then cuts the cost.
+import random { Rng }
+import ./film { Film }
+import ./order { Order }
+import ./packer { Packer, first_draft }
+import ./schedule { Shot }
+import ./score { Score }
+
+// How many searches run side by side. It doesn't depend on the machine, so the plan doesn't either.
+const searches = 8
+
+data Found { score: Score, order: Order }
+
+type Search { film: read Film, packer: Packer, rng: Rng, best: Found }
+
+// Packs an order and scores it, and remembers it if it's the best so far.
+fn Search.try_order(edit self, order: Order) -> Score {
+  @packer.pack(order)
+  found = score.of(@film, @packer.shots)
+  if found < @best.score {
+    @best.score = found
+    @best.order.copy_from(order)
+  }
+
+  found
+}
+
+// Whether to keep a change that made things worse by this much.
+fn Search.accepts(edit self, rise: F64, temperature: F64) -> Bool {
+  rise <= 0.0 or @rng.float() < (-rise / temperature).exp()
+}
+
+// Counts the scenes that were just packed, with a bonus for each hour of them. The hours spent
+// moving count against it, since they could hold another scene.
+fn Search.fullness(self, hourly_bonus: F64) -> F64 {
+  shots = @packer.shots
+  var shooting = 0, moving = 0
+  for at, shot in shots {
+    shooting += shot.end - shot.start
+    if at > 0 and shots[at - 1].day == shot.day {
+      moving += @film.time_to_move(shots[at - 1].scene, shot.scene)
+    }
+  }
+
+  F64(shots.size) + (hourly_bonus * F64(shooting) - 0.2 * F64(moving)) / 60.0
+}
+
+// Looks for room for more scenes, at any cost.
+fn Search.fit_more(edit self, steps: Int, hourly_bonus: F64) {
+  var current = copy @best.order, candidate = copy @best.order
+  @packer.pack(current)
+  var fullness = @fullness(hourly_bonus), temperature = 0.2
+  cooling = 0.05.pow(1.0 / F64(steps))
+  for _ in 0..steps {
+    if @best.score.left_out == 0 { return }
+    candidate.copy_from(current)
+    candidate.vary(@film, edit @rng)
+    _ = @try_order(candidate)
+    next = @fullness(hourly_bonus)
+    if @accepts(fullness - next, temperature) {
+      swap(edit current, edit candidate)
+      fullness = next
+    }
+
+    temperature *= cooling
+  }
+}
+
+// The lowest and the highest of the rates and the cost of a move, in cents, leaving aside zeros.
+fn price_range(film: Film) -> (F64, F64) {
+  all = film.actors.map(actor => actor.rate.units) + [film.move_cost.units]
+  prices = all.filter(cents => cents > 0)
+  (F64(prices.min() else 1), F64(prices.max() else 1))
+}
+
+// Lowers the cost. On the way it may leave out scenes, for a fine that rises until they're back.
+fn Search.cut_cost(edit self, steps: Int, heat: F64) {
+  (lowest, highest) = price_range(@film)
+  var current = copy @best.order, candidate = copy @best.order, now = @best.score
+  var temperature = heat * highest, fine = 40.0 * highest
+  cooling = (lowest / 30.0 / temperature).pow(1.0 / F64(steps))
+  for step in 0..steps {
+    candidate.copy_from(current)
+    candidate.vary(@film, edit @rng)
+    next = @try_order(candidate)
+    rise = fine * F64(next.left_out - now.left_out)
+      + F64(next.cents - now.cents)
+      + lowest / 10.0 * F64(next.days_and_moves - now.days_and_moves)
+      + lowest / 100.0 * F64(next.last_day - now.last_day)
+    if @accepts(rise, temperature) {
+      swap(edit current, edit candidate)
+      now = next
+    }
+
+    temperature *= cooling
+    if step % 100 == 0 {
+      fine *= if now.left_out > @best.score.left_out { 1.02 } else { 0.98 }
+      fine = fine.clamp(temperature, 10000.0 * highest)
+    }
+  }
+}
+
+// Runs all the searches from the same start, and returns the best that any of them found.
+fn best_of(film: Film, start: Found, seed: Int, run: pure fn(Int, edit Search)) -> Found {
+  var results = List.filled(searches, start)
+  results.parallel_each((index, edit result) => {
+    var search = Search {
+      film,
+      packer: Packer.new(film),
+      rng: random.stream(seed, index),
+      best: start,
+    }
+
+    run(index, edit search)
+    result = search.best
+  })
+
+  results.min_by(result => result.score) else panic("there's at least one search")
+}
+
+// More scenes need more steps, up to a few seconds' work.
+pub fn usual_steps(film: Film) -> Int {
+  work_per_step =
+    film.calendar.days + film.actors.size + film.scenes.sum(scene => 3 + scene.cast.size)
+  min(500 * film.scenes.size * film.scenes.size, 200_000_000 / work_per_step)
+}
+
+// The best shots that were found. They're never worse than the first draft.
+pub fn best_shots(film: Film, steps: Int, seed: Int) -> List<Shot> {
+  if film.scenes.is_empty() or film.calendar.shooting_days().is_empty() { return [] }
+  draft = first_draft(film)
+  start = Found { score: score.of(film, draft), order: Order.of(film, draft) }
+
+  // If all the scenes can just fit, it helps to favor the long ones, which are the hardest to fit
+  // later. If they can't, it helps to favor the short ones. So half of the searches do each.
+  fullest = best_of(film, start, seed, (index, edit search) => {
+    search.fit_more(steps / 2, if index % 2 == 0 { 0.25 } else { -0.15 })
+  })
+
+  // A hot search roams widely, and a cool one polishes what it was given.
+  cheap = best_of(film, fullest, seed, (_, edit search) => search.cut_cost(steps, 1.0))
+  cheapest = best_of(film, cheap, seed, (_, edit search) => search.cut_cost(steps / 4, 0.2))
+  var packer = Packer.new(film)
+  packer.pack(cheapest.order)
+  packer.shots
+}

@@ -1,0 +1,77 @@
+import ./breakdown
+import ./cost
+import ./film { Money }
+import ./samples { awkward, haircut }
+import ./schedule { approve }
+
+// How many scenes are left out, and the cost. Fails if the shots break a rule.
+fn outcome(film: Film, shots: [Shot]) -> (Int, Money) {
+  schedule = approve(film, copy shots)
+  (schedule.left_out().size, cost.bill(schedule).total)
+}
+
+// Tries every scene at every half hour after the shots so far, without the packer's help.
+fn best_possible(film: Film, edit shots: List<Shot>) -> (Int, Money)? {
+  var best = outcome(film, shots) catch _ { return none }
+  hours = film.calendar.hours
+  for scene in film.scene_ids().filter(id => not shots.any(shot => shot.scene == id)) {
+    length = film.scenes[scene].length
+    for day in 1..=film.calendar.days {
+      for start in hours.from..=hours.end() - length by 30 {
+        if shots.last() is some(last) and (day, start) < (last.day, last.end) { continue }
+        shots.push(Shot { scene, day, start, end: start + length })
+        if best_possible(film, edit shots) is some(found) and found < best { best = found }
+        _ = shots.pop()
+      }
+    }
+  }
+
+  best
+}
+
+test "a tiny film gets the best plan that there is" {
+  set_time_limit(120s)
+  film = awkward(each(0..60), 3, 2)
+  var shots = List<Shot>()
+  expect outcome(film, best_shots(film, 300, 1)) == best_possible(film, edit shots)
+}
+
+test "the plan keeps the rules, and is no worse than the first draft" (seed: u32, scenes: u8) {
+  film = awkward(seed, scenes % 20, 5)
+  shots = best_shots(film, 40, seed)
+  expect outcome(film, shots) <= outcome(film, first_draft(film))
+  expect score.of(film, shots).cents == outcome(film, shots).1.units
+}
+
+// Each of five places has one day's work, for two actors who overlap with the next place's.
+fn relay(rate: Int) -> Film {
+  var text =
+    "film Relay\ndays: 5\ndaylight: 07:00-19:00\nmove cost: {rate}\nactor 5\nrate: {rate}\n"
+  for place in [2, 4, 0, 3, 1] {
+    text.add("place {place}\nactor {place}\nrate: {rate}\n")
+    for hours in [3, 4, 5] {
+      text.add("scene {place}-{hours}\nplace: {place}\ncast: {place}, {place + 1}\n")
+      text.add("length: {hours}h\nlight: day\n")
+    }
+  }
+
+  breakdown.read_film(text) catch e { panic("{e.message}") }
+}
+
+test "nobody waits if nobody has to, even if they work for nothing" {
+  film = relay(each(100, 0))
+  expect score.of(film, first_draft(film)).days_and_moves > 10 + 4
+  found = score.of(film, best_shots(film, 5000, 1))
+  expect found.left_out == 0 and found.days_and_moves == 10 + 4
+}
+
+test "the same seed gives the same plan" {
+  film = awkward(1, 15, 5)
+  expect best_shots(film, 200, 7) == best_shots(film, 200, 7)
+}
+
+test "with no scenes or no shooting days, nothing is shot" {
+  var film = haircut()
+  film.calendar.days_off = [1, 2, 3, 4, 5]
+  expect best_shots(film, 10, 1).is_empty() and best_shots(awkward(1, 0, 3), 10, 1).is_empty()
+}
