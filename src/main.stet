@@ -5,6 +5,7 @@ import cli
 import io
 import system
 import ./breakdown
+import ./gaps
 import ./report
 import ./schedule
 import ./search
@@ -39,7 +40,8 @@ fn main() -> u8 {
   text = input.utf8() else return stop(:bad_input, "the file has to be plain text, in UTF-8")
   film = breakdown.read_film(text) catch e { return stop(:bad_input, "line {e.line}: {e.message}") }
 
-  shots = search.best_shots(film, search.usual_steps(film) * options.effort, options.seed)
+  steps = search.usual_steps(film) * options.effort
+  shots = gaps.close(film, search.best_shots(film, steps, options.seed))
   plan = schedule.approve(film, shots) catch rule { panic("the planner broke a rule: {rule}") }
   io.with_stdout(add => add(report.whole(plan))) catch e {
     return stop(:output_lost, "the output is incomplete: {e.text()}")

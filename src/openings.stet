@@ -44,6 +44,12 @@ pub fn Openings.earliest(self, from: Int) -> Time? {
   none
 }
 
+// The last start at or before a time.
+pub fn Openings.latest(self, until: Int) -> Time? {
+  run = try @starts.last_where(each => each.first <= until)
+  min(until, run.last)
+}
+
 pub fn Openings.has_any_day(self) -> Bool { @is_open_on.has(true) }
 
 pub fn Openings.has_any_time(self) -> Bool { not @starts.is_empty() }
