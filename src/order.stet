@@ -32,6 +32,13 @@ pub fn Order.copy_from(edit self, other: Order) {
   }
 }
 
+// Moves all the chosen scenes to the end of one day.
+pub fn Order.gather(edit self, day: Size, is_chosen: fn(SceneId) -> Bool) {
+  chosen = @days.flat_map(scenes => scenes.filter(is_chosen))
+  for edit scenes in @days { scenes.retain(scene => not is_chosen(scene)) }
+  @days[day].append(chosen)
+}
+
 pub fn Order.vary(edit self, film: Film, edit rng: Rng) {
   match rng.below(20) {
     0..=8 => @move_run(@pick_run(film, edit rng), edit rng)

@@ -44,6 +44,8 @@ pub fn Packer.pack(edit self, order: Order) {
   }
 }
 
+pub fn Packer.has_shot(self, scene: SceneId) -> Bool { @is_shot[scene] }
+
 // Wraps the current day, and goes on to a later one.
 fn Packer.start_day(edit self, day: Day) {
   for shot in @shots[@first_today..] {

@@ -101,6 +101,19 @@ fn Search.cut_cost(edit self, steps: Int, heat: F64) {
   }
 }
 
+// Offers the scenes that are left out to each day in turn. In a large film, random changes can miss
+// even a day that's empty.
+fn Search.top_up(edit self) {
+  var candidate = copy @best.order
+  for day in 0..candidate.days.size {
+    if @best.score.left_out == 0 { return }
+    candidate.copy_from(@best.order)
+    @packer.pack(candidate)
+    candidate.gather(day, scene => not @packer.has_shot(scene))
+    _ = @try_order(candidate)
+  }
+}
+
 // Runs all the searches from the same start, and returns the best that any of them found.
 fn best_of(film: Film, start: Found, seed: Int, run: pure fn(Int, edit Search)) -> Found {
   var results = List.filled(searches, start)
@@ -140,7 +153,11 @@ pub fn best_shots(film: Film, steps: Int, seed: Int) -> List<Shot> {
 
   // A hot search roams widely, and a cool one polishes what it was given.
   cheap = best_of(film, fullest, seed, (_, edit search) => search.cut_cost(steps, 1.0))
-  cheapest = best_of(film, cheap, seed, (_, edit search) => search.cut_cost(steps / 4, 0.2))
+  cheapest = best_of(film, cheap, seed, (_, edit search) => {
+    search.cut_cost(steps / 4, 0.2)
+    search.top_up()
+  })
+
   var packer = Packer.new(film)
   packer.pack(cheapest.order)
   packer.shots

@@ -1,7 +1,7 @@
 import ./breakdown
 import ./cost
 import ./film { Money }
-import ./samples { awkward, haircut }
+import ./samples { awkward, haircut, shot }
 import ./schedule { approve }
 
 // How many scenes are left out, and the cost. Fails if the shots break a rule.
@@ -74,4 +74,22 @@ test "with no scenes or no shooting days, nothing is shot" {
   var film = haircut()
   film.calendar.days_off = [1, 2, 3, 4, 5]
   expect best_shots(film, 10, 1).is_empty() and best_shots(awkward(1, 0, 3), 10, 1).is_empty()
+}
+
+test "a scene that's left out is offered the empty days" {
+  film = haircut()
+
+  // Here the night scene is wanted before the haircut, so it's passed over.
+  order = Order.of(film, [
+    shot(3, 1, "18:00-21:00"),
+    shot(1, 2, "07:00-09:00"),
+    shot(2, 2, "10:00-11:00"),
+  ])
+  var packer = Packer.new(film)
+  packer.pack(order)
+  best = Found { score: score.of(film, packer.shots), order }
+  expect best.score.left_out == 1
+  var search = Search { film, packer, rng: random.new(1), best }
+  search.top_up()
+  expect search.best.score.left_out == 0
 }
