@@ -132,11 +132,20 @@ fn best_of(film: Film, start: Found, seed: Int, run: pure fn(Int, edit Search)) 
   results.min_by(result => result.score) else panic("there's at least one search")
 }
 
+// Roughly the work of packing and scoring one order.
+fn work_per_step(film: Film) -> Int {
+  scenes = film.scenes.size
+  appearances = film.scenes.sum(scene => Int(scene.cast.size))
+  waits = film.changes.sum(change => change.before.size + change.after.size)
+
+  // Each scene that's offered to a full day makes the packer time that day again.
+  retiming = scenes * scenes / (5 * max(film.calendar.shooting_days().size, 1))
+  film.calendar.days + film.actors.size + 3 * scenes + appearances + waits + retiming
+}
+
 // More scenes need more steps, up to a few seconds' work.
 pub fn usual_steps(film: Film) -> Int {
-  work_per_step =
-    film.calendar.days + film.actors.size + film.scenes.sum(scene => 3 + scene.cast.size)
-  min(500 * film.scenes.size * film.scenes.size, 200_000_000 / work_per_step)
+  min(500 * film.scenes.size * film.scenes.size, 200_000_000 / work_per_step(film))
 }
 
 // The best shots that were found. They're never worse than the first draft.
