@@ -35,6 +35,17 @@ expect_text out '08:00-10:00  1 Gulls'
 sed 's/2h/10h/' film > too-long
 expect_exit 1 "$PROGRAM" too-long
 
+if [ -e /dev/full ]; then
+  expect_exit 3 sh -c '"$PROGRAM" film > /dev/full'
+  expect_text err 'the output is incomplete'
+fi
+
+# No longer search has found a cheaper plan for the example.
+expect_exit 0 "$PROGRAM" "$(dirname "$0")/../examples/last-ferry.txt" --effort 2 --seed 2
+expect_text out '26 of 26 scenes'
+grep -q 'Total  *5,592.50' out
+
+expect_exit 2 "$PROGRAM" film --effort 0
 expect_exit 2 "$PROGRAM" missing
 expect_text err 'no such file or folder'
 
