@@ -20,3 +20,16 @@
    and only while we have the place.
 
 ## Other rules
+- One more scene always beats any saving. Among plans that cost the same, the one with fewer paid
+  days and moves wins, and then the one that finishes on an earlier day.
+- A night that runs past midnight belongs to the day that it started on, for pay and for a place's
+  days. Its times are printed like 01:00+1.
+- An actor's call is the start of their first scene that day, and their wrap is the end of their last.
+- A day's scenes are moved as late as they can go toward its last scene, so that people aren't
+  called just to wait for nightfall.
+- The daylight is the same on every day, and every day has 24 hours. For a shoot across the night
+  when the clocks go forward, add an hour to the rest.
+- A file is refused, with a line number, if it has an unknown or repeated name or line, a change
+  that no scene makes or that two do, or changes that go in a circle.
+- Prices are in whole cents, up to 1,000,000,000, with no currency. Lengths are whole minutes, up to
+  24h.
