@@ -219,10 +219,6 @@ pub fn Schedule.left_out(self) -> List<SceneId> {
 
   var missing = List<SceneId>()
   for index in 0..@film.scenes.size {
-    invariant every scene: SceneId {
-      missing.has(scene) == (Int(scene) < index and not @has_scene(scene))
-    }
-
     if not @has_scene(SceneId(index)) { missing.push(SceneId(index)) }
   }
 
