@@ -22,9 +22,13 @@ pub spec fn Window.has_minute(self, minute: Int) -> Bool {
 
 // Whether the window is open for all of a scene.
 pub fn Window.covers(self, start: Time, length: Minutes) -> Bool {
-  claim if result {
-    every minute in start..start + length { @has_minute(minute) }
+  claim if length > 0 {
+    result == every minute in start..start + length { @has_minute(minute) }
   }
+
+  // The first closed minute, from the start on.
+  spec closing = start + max(@length - (start - @from).floor_mod(minutes_per_day), 0)
+  prove @length == minutes_per_day or not @has_minute(closing)
 
   @length == minutes_per_day or (start - @from).floor_mod(minutes_per_day) + length <= @length
 }

@@ -104,9 +104,22 @@ spec fn days_short_enough(film: Film, shots: [Shot]) -> Bool {
   }
 }
 
+spec fn keeps_rules(film: Film, shots: [Shot]) -> Bool {
+  all_possible(film, shots)
+    and none_repeated(shots)
+    and in_order(film, shots)
+    and changes_respected(film, shots)
+    and actors_rested(film, shots)
+    and days_short_enough(film, shots)
+}
+
 pub type BrokenRule = impossible_time | repeated | overlap | change | rest | long_day
 
 pub fn approve(take film: Film, take shots: List<Shot>) -> Schedule {
+  // A refusal leaves the user with no plan, so one that keeps the rules always gets through.
+  claim succeeds == keeps_rules(old film, old shots)
+  claim never panics
+  claim terminates
   claim if succeeds { result.film == old film and result.shots == old shots }
 
   if not shots.all(shot => can_be_shot(film, shot)) { fail BrokenRule.impossible_time }
@@ -123,10 +136,10 @@ fn gap(first: Shot, second: Shot) -> Int {
 }
 
 fn can_be_shot(film: Film, shot: Shot) -> Bool {
-  claim if result { is_possible(film, shot) }
+  claim result == is_possible(film, shot)
 
-  scene = film.scenes[shot.scene]
-  place = film.places[scene.place]
+  scene = film.scenes.get(Int(shot.scene)) else return false
+  place = film.places.get(Int(scene.place)) else return false
   calendar = film.calendar
   shot.end - shot.start == scene.length
     and calendar.is_shooting_day(shot.day)
@@ -181,7 +194,7 @@ fn breaks_change(film: Film, shots: [Shot]) -> Bool {
 }
 
 fn cuts_rest(film: Film, shots: [Shot]) -> Bool {
-  claim if not result { actors_rested(film, shots) }
+  claim result == not actors_rested(film, shots)
 
   for first in shots {
     for second in shots {

@@ -27,6 +27,9 @@ test "a scene is refused outside its days, hours or light, or if it's cut short"
   expect broken_rule([wrong]) == :impossible_time
 }
 
+// The film has only four scenes.
+expect broken_rule([shot(5, 1, "09:00-10:00")]) == :impossible_time
+
 expect broken_rule([shot(4, 1, "09:00-10:00"), shot(4, 2, "09:00-10:00")]) == :repeated
 
 test "scenes follow each other, with time to move" {
