@@ -1,5 +1,5 @@
 // What a schedule costs: each actor's paid days, and the moves.
-import ./film { ActorId, Money }
+import ./film { ActorId, Day, Money }
 import ./schedule { Schedule, acts_in, is_move }
 
 pub type Status = free | works | waits
@@ -77,4 +77,43 @@ pub fn bill(schedule: Schedule) -> Bill {
   move_cost: Money = film.move_cost
   moving = move_cost * moves
   Bill { cast, pay, moves, moving, total: pay + moving }
+}
+
+// What an actor would check on a payslip: the days from first to last, times the rate.
+pub proof fn pay_spans_first_to_last(
+  schedule: Schedule,
+  actor: ActorId,
+  own: Engagement,
+  first: Day,
+  last: Day,
+) {
+  require is_exact(schedule, actor, own)
+  require works_on(schedule, actor, first), works_on(schedule, actor, last)
+  require every shot in schedule.shots {
+    if acts_in(schedule.film, actor, shot) { first <= shot.day <= last }
+  }
+
+  claim own.paid_days == last - first + 1
+  claim own.pay.units == schedule.film.actors[actor].rate.units * (last - first + 1)
+
+  count_run(own.days, first - 1, last)
+}
+
+pub proof fn no_scenes_means_no_pay(schedule: Schedule, actor: ActorId, own: Engagement) {
+  require is_exact(schedule, actor, own)
+  require every shot in schedule.shots { not acts_in(schedule.film, actor, shot) }
+  claim own.pay == 0
+
+  count_run(own.days, 0, 0)
+}
+
+proof fn count_run(days: [Status], from: Int, to: Int) {
+  require 0 <= from <= to <= days.size
+  require every index, status in days { (status != :free) == (from <= index < to) }
+  claim days.count(status => status != :free) == to - from
+
+  if days.size > 0 {
+    rest = days.size - 1
+    count_run(days[..rest], min(from, rest), min(to, rest))
+  }
 }

@@ -1,7 +1,7 @@
 // The rules of a shoot. Only `approve` can make a Schedule, and only a Schedule can be printed, so
 // no mistake in the search can reach a call sheet.
 import ./clock { Time, minutes_per_day }
-import ./film { ActorId, Day, Film, SceneId }
+import ./film { ActorId, Change, Day, Film, SceneId }
 
 // When one scene is shot.
 pub data Shot { scene: SceneId, day: Day, start: Time, end: Time }
@@ -111,6 +111,25 @@ spec fn keeps_rules(film: Film, shots: [Shot]) -> Bool {
     and changes_respected(film, shots)
     and actors_rested(film, shots)
     and days_short_enough(film, shots)
+}
+
+// The rules above go by a shot's place in the list. These two go by the clock, as the crew does.
+pub proof fn nobody_is_needed_twice_at_once(schedule: Schedule, one: Shot, other: Shot) {
+  require schedule.shots.has(one), schedule.shots.has(other), one != other
+  claim time_between(one, other) >= 0 or time_between(other, one) >= 0
+}
+
+pub proof fn nothing_is_spoiled_while_needed(schedule: Schedule, change: Change, spoiling: Shot) {
+  require schedule.film.changes.has(change)
+  require schedule.shots.has(spoiling), spoiling.scene == change.made_by
+  claim every scene in change.before { schedule.has_scene(scene) }
+  claim every shot in schedule.shots {
+    if change.before.has(shot.scene) { time_between(shot, spoiling) >= 0 }
+  }
+
+  claim every shot in schedule.shots {
+    if change.after.has(shot.scene) { time_between(spoiling, shot) >= 0 }
+  }
 }
 
 pub type BrokenRule = impossible_time | repeated | overlap | change | rest | long_day
