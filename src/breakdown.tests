@@ -1,4 +1,6 @@
+import random { Rng }
 import time
+import ./arbitrary { any_film }
 
 const settings = "film Ferry\ndays: 9\ndaylight: 07:00-18:00\nmove cost: 80\n"
 
@@ -115,9 +117,23 @@ test "a change knows the scenes on each side of it" {
   expect film.prerequisites().items.map(ids => ids.map(id => Int(id))) == [[1], [2], []]
 }
 
+test "every name counts in a line that lists several changes" {
+  film = read_film(
+    settings + scenes_with([
+      "before: haircut, wrecked kitchen",
+      "makes: haircut, wrecked kitchen",
+      "after: wrecked kitchen, haircut",
+    ])
+  )
+  expect film.changes == ["haircut", "wrecked kitchen"].map(name => {
+    Change { name, made_by: SceneId(1), before: [SceneId(0)], after: [SceneId(2)] }
+  })
+}
+
 test "a misspelled change isn't ignored" {
   key = each("before", "after")
-  expect mistake_in(scenes_with(["makes: haircut", "{key}: harcut"]))
+  names = each("harcut", "haircut, harcut")
+  expect mistake_in(scenes_with(["makes: haircut", "{key}: {names}"]))
     == "13: {key}: no scene has \"makes: harcut\""
 }
 
@@ -130,4 +146,93 @@ test "changes that go in a circle are refused" {
   expect mistake_in(scenes_with(["makes: fire\nafter: fire"]))
     == "6: the one-way changes go in a circle: scene 1 must follow scene 1"
   expect mistake_in(scenes_with(["makes: fire", "before: fire\nafter: fire"])).contains("circle")
+}
+
+test "a circle is found through a later name in a line" {
+  lines = ["makes: a, b\nafter: d, c", "makes: c\nafter: d, b", "makes: d"]
+  expect mistake_in(scenes_with(lines))
+    == "6: the one-way changes go in a circle: scene 1 must follow scene 2 must follow scene 1"
+}
+
+test "a repeated actor or scene is refused" {
+  expect mistake_in("actor Zoé\nrate: 1\nactor ZOÉ\nrate: 2") == "7: actor ZOÉ is listed twice"
+  expect mistake_in(scenes_with(["scene 1: Again\nplace: Pier\nlength: 1h"]))
+    == "9: scene 1 is listed twice"
+}
+
+fn window_text(window: Window) -> Text {
+  end = if window.end() > 24 * 60 { window.end() - 24 * 60 } else { window.end() }
+  [Int(window.from), end].map(at => "{at / 60}:{(at % 60).zero_pad(2)}").join("-")
+}
+
+fn days_text(days: [Day]) -> Text { days.map(day => "{day}").join(", ") }
+
+fn any_case(name: Str, edit rng: Rng) -> Text {
+  if rng.chance(0.5) { unicode.upper(name) } else { Text(name) }
+}
+
+fn block_text(heading: Str, take lines: List<Text>, edit rng: Rng) -> Text {
+  rng.shuffle(edit lines)
+  "{heading}\n{lines.map(line => "  {line}\n").join("")}"
+}
+
+fn settings_text(film: Film, edit rng: Rng) -> Text {
+  calendar = film.calendar
+  var lines: List<Text> = [
+    "days: {calendar.days}",
+    "off: {days_text(calendar.days_off)}",
+    "hours: {window_text(calendar.hours)}",
+    "daylight: {window_text(calendar.daylight)}",
+    "longest day: {film.longest_day}m",
+    "rest: {film.rest}m",
+    "move time: {film.move_time}m",
+    "move cost: {film.move_cost}",
+  ]
+  if calendar.first_date is some(date) { lines.push("start: {date}") }
+  block_text("film {film.title}", lines, edit rng)
+}
+
+fn scene_text(film: Film, id: SceneId, edit rng: Rng) -> Text {
+  scene = film.scenes[id]
+  cast = scene.cast.map(actor => any_case(film.actors[actor].name, edit rng))
+  makes = film.changes.filter(change => change.made_by == id)
+  before = film.changes.filter(change => change.before.has(id))
+  after = film.changes.filter(change => change.after.has(id))
+  lines: List<Text> = [
+    "place: {any_case(film.places[scene.place].name, edit rng)}",
+    "cast: {cast.join(", ")}",
+    "length: {scene.length}m",
+    "light: {any_case(scene.light.name, edit rng)}",
+    "makes: {makes.map(change => Text(change.name)).join(", ")}",
+    "before: {before.map(change => any_case(change.name, edit rng)).join(", ")}",
+    "after: {after.map(change => any_case(change.name, edit rng)).join(",")}",
+  ]
+  title = if scene.title.is_empty() { "" } else { ": {scene.title}" }
+  block_text("scene {scene.label}{title}", lines, edit rng)
+}
+
+// Writes a film as README.md says, with the kinds of blocks mixed together.
+fn file_text(film: Film, edit rng: Rng) -> Text {
+  var piles: List<List<Text>> = [
+    [settings_text(film, edit rng)],
+    film.actors.map(actor => "actor {actor.name}\nrate: {actor.rate}\n"),
+    film.places.map(place => {
+      "place {place.name}\ndays: {days_text(place.days)}\nhours: {window_text(place.hours)}\n"
+    }),
+    film.scene_ids().map(id => scene_text(film, id, edit rng)),
+  ]
+  var text = ""
+  while piles.any(pile => not pile.is_empty()) {
+    edit pile = piles[rng.below(piles.size)]
+    if not pile.is_empty() { text.add(pile.remove(0)) }
+  }
+
+  text
+}
+
+// The check on every run trusts the film as it was read, so it can't notice what's lost here.
+test "any film reads back as it was written" (seed: u32, scenes: u8) {
+  film = any_film(seed, scenes % 20, 12)
+  var rng = random.new(seed)
+  expect read_film(file_text(film, edit rng)) == film
 }

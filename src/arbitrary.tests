@@ -1,0 +1,92 @@
+// Films that are built as values, without the reader. Their times fall on any minute, and they have
+// several changes, which a scene may depend on in any number.
+import random { Rng }
+import time
+import ./clock { Window, minutes_per_day }
+import ./film {
+  Actor, ActorId, Calendar, Change, Day, Film, Light, Money, Place, PlaceId, Scene, SceneId,
+}
+
+fn any_window(edit rng: Rng, shortest: Int) -> Window {
+  Window { from: rng.below(minutes_per_day), length: rng.between(shortest, minutes_per_day - 1) }
+}
+
+fn some_days(edit rng: Rng, days: Day, chance: F64) -> List<Day> {
+  List.filled_by(days, index => Day(index + 1)).filter(_ => rng.chance(chance))
+}
+
+fn any_price(edit rng: Rng) -> Money {
+  if rng.chance(0.2) { 0 } else { Money.units(rng.below(30_000)) }
+}
+
+fn any_calendar(edit rng: Rng, days: Day) -> Calendar {
+  Calendar {
+    days,
+    days_off: some_days(edit rng, days, 0.15),
+    first_date: if rng.chance(0.5) { time.Date.of(2028, 2, rng.between(1, 29)) } else { none },
+    hours: if rng.chance(0.2) { clock.all_day } else { any_window(edit rng, 8 * 60) },
+    daylight: any_window(edit rng, 3 * 60),
+  }
+}
+
+fn any_place(edit rng: Rng, name: Str, days: Day) -> Place {
+  Place {
+    name,
+    days: some_days(edit rng, days, 0.8),
+    hours: if rng.chance(0.5) { clock.all_day } else { any_window(edit rng, 6 * 60) },
+  }
+}
+
+fn any_scene(edit rng: Rng, film: Film, number: Int) -> Scene {
+  actors = List.filled_by(film.actors.size, index => ActorId(index))
+  Scene {
+    label: "{number}A",
+    title: if rng.chance(0.5) { "" } else { "Later: part {number}" },
+    place: PlaceId(rng.below(film.places.size)),
+    cast: rng.sample(actors, rng.between(0, actors.size)),
+    length: rng.between(1, 4 * 60),
+    light: Light.all[rng.below(Light.all.size)],
+  }
+}
+
+// The changes follow one shuffled story, so they never go in a circle.
+fn any_changes(edit rng: Rng, film: Film) -> List<Change> {
+  var story = film.scene_ids(), changes = List<Change>()
+  rng.shuffle(edit story)
+  for at, made_by in story {
+    while rng.chance(0.2) {
+      changes.push(Change {
+        name: "Big change {changes.size}",
+        made_by,
+        before: story[..at].filter(_ => rng.chance(0.25)).sorted(),
+        after: story[at + 1..].filter(_ => rng.chance(0.25)).sorted(),
+      })
+    }
+  }
+
+  changes.sorted_by(change => Int(change.made_by))
+}
+
+pub fn any_film(seed: Int, scenes: Int, days: Day) -> Film {
+  var rng = random.new(seed)
+  var film = Film {
+    title: "Anything",
+    calendar: any_calendar(edit rng, days),
+    longest_day: rng.between(3 * 60, minutes_per_day),
+    rest: rng.between(0, minutes_per_day),
+    move_time: rng.between(0, 3 * 60),
+    move_cost: any_price(edit rng),
+  }
+
+  for name in ["Mara", "Old Jon", "Zoé", "Cop #2"] {
+    film.actors.push(Actor { name, rate: any_price(edit rng) })
+  }
+
+  for name in ["Pier", "Mara", "Café, upstairs"] {
+    film.places.push(any_place(edit rng, name, days))
+  }
+
+  for number in 1..=scenes { film.scenes.push(any_scene(edit rng, film, number)) }
+  film.changes = any_changes(edit rng, film)
+  film
+}
