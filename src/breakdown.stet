@@ -3,7 +3,8 @@ import graph { Graph }
 import unicode
 import ./blocks { Block, Field, Kind, Mistake }
 import ./clock { Window }
-import ./film { Actor, ActorId, Calendar, Change, Day, Film, Place, PlaceId, Scene, SceneId }
+import ./film { Actor, ActorId, Calendar, Day, Film, Place, PlaceId, Scene, SceneId }
+import ./one_way
 import ./values
 
 const usual_hours = Window { from: 7 * 60, length: 16 * 60 }
@@ -91,43 +92,6 @@ fn read_scene(block: Block, actors: Names, places: Names) -> Scene {
   }
 }
 
-fn change_named(edit changes: Map<Text, Change>, name: Str, field: Field) -> edit Change
-    fails Mistake {
-  changes.get(unicode.name_key(name)) else fail field.mistake("no scene has \"makes: {name}\"")
-}
-
-fn read_changes(scenes: [Block]) -> List<Change> {
-  var changes = Map<Text, Change>()
-  for index, block in scenes {
-    field = block.optional("makes") else continue
-    for name in field.items() {
-      key = unicode.name_key(name)
-      if changes.has(key) { fail field.mistake("{name} can only happen once") }
-      changes[key] = Change { name, made_by: SceneId(index) }
-    }
-  }
-
-  for index, block in scenes {
-    scene = SceneId(index)
-    if block.optional("before") is some(field) {
-      for name in field.items() {
-        edit change = change_named(edit changes, name, field)
-
-        // The scene that wrecks a set may well say that it needs the set intact.
-        if scene != change.made_by { change.before.push_unique(scene) }
-      }
-    }
-
-    if block.optional("after") is some(field) {
-      for name in field.items() {
-        change_named(edit changes, name, field).after.push_unique(scene)
-      }
-    }
-  }
-
-  changes.values()
-}
-
 // Refuses changes that no shooting order could respect.
 fn refuse_circles(film: Film, scenes: [Block]) {
   waits_for = Graph.of_lists(film.prerequisites().items.map(ids => ids.map(id => Int(id))))
@@ -142,6 +106,11 @@ fn refuse_circles(film: Film, scenes: [Block]) {
 }
 
 pub fn read_film(text: Str) -> Film {
+  claim if succeeds and blocks.split(text) returns found {
+    listed = found.filter(each => each.kind == :scene)
+    result.scenes.size == listed.size and one_way.has_every_change(listed, result.changes)
+  }
+
   all = blocks.split(text)
   var film = read_settings(all)
   var actors = Names { kind: :actor }, places = Names { kind: :place }
@@ -163,7 +132,7 @@ pub fn read_film(text: Str) -> Film {
     film.scenes.push(scene)
   }
 
-  film.changes = read_changes(scenes)
+  film.changes = one_way.read_changes(scenes)
   refuse_circles(film, scenes)
   film
 }

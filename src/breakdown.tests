@@ -1,6 +1,7 @@
 import random { Rng }
 import time
 import ./arbitrary { any_film }
+import ./film { Change }
 
 const settings = "film Ferry\ndays: 9\ndaylight: 07:00-18:00\nmove cost: 80\n"
 
