@@ -1,7 +1,8 @@
+import ./arbitrary { any_film }
 import ./breakdown
 import ./packer
 import ./samples { haircut_text }
-import ./schedule { approve }
+import ./schedule { Shot, approve }
 
 // The list for the sample film, with one piece of its text replaced.
 fn list_with(piece: Str, replacement: Str) -> Text {
@@ -27,4 +28,34 @@ test "each obstacle is named" {
     .contains("Jon alone   Pier isn't lent on any shooting day")
   expect list_with("off: 3", "off: 2-5\nlongest day: 6h")
     == "NOT FITTING\n  3 Short hair  no room was found for its 3h\n"
+}
+
+// Whether the rules allow a scene at any time at all, with no other scene or change in its way.
+fn fits_alone(film: Film, scene: Scene) -> Bool {
+  alone = Film { ..film, scenes: [scene], changes: [] }
+  hours = film.calendar.hours
+  for day in 1..=film.calendar.days {
+    for start in hours.from..=hours.end() - scene.length {
+      shot = Shot { scene: SceneId(0), day, start, end: start + scene.length }
+      _ = approve(alone, [shot]) catch _ { continue }
+      return true
+    }
+  }
+
+  false
+}
+
+test "a scene is called impossible only if it is" (seed: u32) {
+  film = any_film(seed, 1, 2)
+  expect (own_obstacle(film, film.scenes[0]) is none) == fits_alone(film, film.scenes[0])
+}
+
+test "a scene is called held back only if it waits for one that doesn't fit" (seed: u32) {
+  film = any_film(seed, 12, 3)
+  schedule = approve(film, packer.first_draft(film))
+  missing = schedule.left_out()
+  for scene in missing {
+    is_waiting = film.prerequisites()[scene].any(earlier => missing.has(earlier))
+    expect (held_back(schedule, scene) is not none) == is_waiting
+  }
 }

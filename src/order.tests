@@ -1,14 +1,18 @@
+import ./arbitrary { any_film }
+import ./gaps
 import ./packer { Packer, first_draft }
 import ./samples { awkward }
 import ./schedule { approve }
 
 test "however an order is varied, it has each scene once and packs within the rules" (seed: u32) {
-  film = awkward(seed, 12, 4)
+  film = each(awkward(seed, 12, 4), any_film(seed, 12, 4))
+  if film.calendar.shooting_days().is_empty() { return }  // The search makes no order then.
   var order = Order.of(film, first_draft(film)), rng = random.new(seed), packer = Packer.new(film)
   for _ in 0..30 {
     order.vary(film, edit rng)
     expect order.days.flat_map(scenes => copy scenes).sorted() == film.scene_ids()
     packer.pack(order)
     _ = approve(film, packer.shots)
+    _ = approve(film, gaps.close(film, packer.shots))
   }
 }

@@ -1,3 +1,4 @@
+import ./arbitrary { any_film }
 import ./samples { awkward, haircut, shot }
 import ./schedule { approve }
 
@@ -30,6 +31,6 @@ test "after a night shoot, an actor's call waits for the rest to end" {
 }
 
 test "every first draft keeps the rules" (seed: u32, scenes: u8) {
-  film = awkward(seed, scenes % 25, 5)
+  film = each(awkward(seed, scenes % 25, 5), any_film(seed, scenes % 25, 5))
   _ = approve(film, first_draft(film))
 }

@@ -1,3 +1,4 @@
+import ./arbitrary { any_film }
 import ./breakdown
 import ./cost
 import ./film { Money }
@@ -37,7 +38,7 @@ test "a tiny film gets the best plan that there is" {
 }
 
 test "the plan keeps the rules, and is no worse than the first draft" (seed: u32, scenes: u8) {
-  film = awkward(seed, scenes % 20, 5)
+  film = each(awkward(seed, scenes % 20, 5), any_film(seed, scenes % 20, 5))
   shots = best_shots(film, 40, seed)
   expect outcome(film, shots) <= outcome(film, first_draft(film))
   expect score.of(film, shots).cents == outcome(film, shots).1.units
