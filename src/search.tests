@@ -5,14 +5,20 @@ import ./film { Money }
 import ./samples { awkward, haircut, shot }
 import ./schedule { approve }
 
-// How many scenes are left out, and the cost. Fails if the shots break a rule.
-fn outcome(film: Film, shots: [Shot]) -> (Int, Money) {
+// The scenes left out, the cost, the paid days and moves, and the last day.
+type Outcome = (Int, Money, Int, Int)
+
+// Ranks a plan as NOTES.md does, without score.stet. Fails if the shots break a rule.
+fn outcome(film: Film, shots: [Shot]) -> Outcome {
   schedule = approve(film, copy shots)
-  (schedule.left_out().size, cost.bill(schedule).total)
+  bill = cost.bill(schedule)
+  paid_days = bill.cast.sum(each => Int(each.paid_days))
+  last_day = shots.map(shot => Int(shot.day)).max() else 0
+  (schedule.left_out().size, bill.total, paid_days + bill.moves, last_day)
 }
 
 // Tries every scene at every half hour after the shots so far, without the packer's help.
-fn best_possible(film: Film, edit shots: List<Shot>) -> (Int, Money)? {
+fn best_possible(film: Film, edit shots: List<Shot>) -> Outcome? {
   var best = outcome(film, shots) catch _ { return none }
   hours = film.calendar.hours
   for scene in film.scene_ids().filter(id => not shots.any(shot => shot.scene == id)) {
@@ -64,6 +70,13 @@ test "nobody waits if nobody has to, even if they work for nothing" {
   expect score.of(film, first_draft(film)).days_and_moves > 10 + 4
   found = score.of(film, best_shots(film, 5000, 1))
   expect found.left_out == 0 and found.days_and_moves == 10 + 4
+}
+
+test "of the days that cost the same, the earliest are used" {
+  var film = relay(100)
+  film.calendar.days = 9
+  for edit place in film.places { place.days = [1, 2, 3, 4, 5, 6, 7, 8, 9] }
+  expect outcome(film, best_shots(film, 5000, each(1..=3))) == (0, 1400, 10 + 4, 5)
 }
 
 test "the same seed gives the same plan" {
