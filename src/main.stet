@@ -35,6 +35,18 @@ fn stop(exit: Exit, message: Str) -> u8 {
 fn read_input(file: cli.FileOrDash) -> List<u8> { io.reader_or_stdin(file.path()).read_all() }
 
 fn main() -> u8 {
+  // The search follows the options, and what's approved is its plan with the gaps closed.
+  claim before search.best_shots(searched, given_steps, given_seed) {
+    any cli.read<Options>(_, _, _, _, _) returned given {
+      given_seed == given.seed and given_steps == search.usual_steps(searched) * given.effort
+    }
+  }
+
+  claim before schedule.approve(approved_film, approved_shots) {
+    breakdown.read_film returned approved_film
+      and any search.best_shots returned found { gaps.close(_, found) returned approved_shots }
+  }
+
   options = cli.read<Options>("shoot") catch e { return cli.report(e) }
   input = read_input(options.file) catch e { return stop(:bad_input, "{e}") }
   text = input.utf8() else return stop(:bad_input, "the file has to be plain text, in UTF-8")

@@ -29,6 +29,54 @@ test "the exit code is 1 if a scene doesn't fit" with scenarios {
   })
 }
 
+test "nobody is called just to wait for nightfall" with scenarios {
+  with_tool(() => {
+    result = run_command("-", input: """
+      film Dusk
+        days: 1
+        daylight: 07:00-18:00
+        move cost: 0
+      actor Mara
+        rate: 100
+      place Pier
+      scene 1
+        place: Pier
+        cast: Mara
+        length: 2h
+        light: day
+      scene 2
+        place: Pier
+        cast: Mara
+        length: 1h
+        light: night
+      """)
+    expect result.stdout.contains("Call 16:00, wrap 19:00.")
+    expect result.stdout.contains("Mara   16:00  19:00  1, 2\n")
+  })
+}
+
+// Each scene fills a day. The first draft makes Mara wait, and many orders are equally cheap.
+fn film_with_ties() -> Text {
+  var text = "film Ties\ndays: 4\ndaylight: 07:00-18:00\nmove cost: 0\n"
+  text.add("actor Mara\nrate: 100\nplace Pier\n")
+  for index, cast in ["Mara", "", "", "Mara"] {
+    text.add("scene {index + 1}\nplace: Pier\nlength: 10h\ncast: {cast}\n")
+  }
+
+  text
+}
+
+test "a seed gives its own plan every time, and the usual one is 1" with scenarios {
+  with_tool(() => {
+    write_file("ties", film_with_ties())
+    usual = run_command("ties")
+    other = run_command("ties --seed 2")
+    expect usual.stdout.ends_with(" 200.00\n") and other.stdout.ends_with(" 200.00\n")
+    expect other != usual
+    expect run_command("ties --seed 1") == usual and run_command("ties --seed 2") == other
+  })
+}
+
 test "bad input is refused, and nothing is planned" with scenarios {
   with_tool(() => {
     expect run_command("x") == refusal("\"x\": no such file or folder")
