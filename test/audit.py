@@ -5,57 +5,130 @@ import random
 import re
 import subprocess
 from decimal import Decimal
+from types import SimpleNamespace as Record
 
-HOURS, DAYLIGHT = (6 * 60, 26 * 60), (7 * 60, 18 * 60)
-LONGEST_DAY, REST, MOVE_TIME, MOVE_COST = 11 * 60, 12 * 60, 45, 70
+DAY = 24 * 60
 PLACES = ["Pier", "Flat", "Cafe", "Woods", "Church"]
-DAY_OFF, CHURCH_DAYS = 4, (2, 7)
-TIME = r"\d\d:\d\d(?:\+1)?"
+TIME = r"\d\d:\d\d(?:\+\d)?"
+
+# A window is its first minute and its end, which is past DAY if it runs past midnight.
+ALL_DAY = (0, DAY)
 
 
-def make_film(rng, days, scene_count):
-    """Returns the rates, the scenes by label, and the file. Scene 0 is a fire."""
-    rates = {f"Actor{n}": Decimal(rng.choice(["0", "62.50", "150", "1200"])) for n in range(8)}
-    scenes = {
-        str(n): {
-            "place": rng.choice(PLACES[:4] if rng.random() < 0.9 else PLACES),
-            "cast": rng.sample(sorted(rates), rng.randint(0, 3)),
-            "length": rng.randint(20, 200),
-            "light": rng.choice(["day", "day", "night", "any"]),
-            "fire": "makes" if n == 0 else rng.choice(["before", "after"] + [None] * 8),
-        }
-        for n in range(scene_count)
+def make_rates(rng):
+    return {f"Actor{n}": Decimal(rng.choice(["0", "62.50", "150", "1200"])) for n in range(8)}
+
+
+def make_scene(rng, rates):
+    return Record(
+        place=rng.choice(PLACES[:4] if rng.random() < 0.9 else PLACES),
+        cast=rng.sample(sorted(rates), rng.randint(0, 3)),
+        length=rng.randint(20, 200),
+        light=rng.choice(["day", "day", "night", "any"]),
+        changes={"makes": [], "before": [], "after": []},
+    )
+
+
+def usual_film(seed, days, scene_count):
+    """A film with ordinary hours, in which scene 0 is a fire."""
+    rng = random.Random(seed)
+    rates, scenes = make_rates(rng), {}
+    for n in range(scene_count):
+        scene = scenes[str(n)] = make_scene(rng, rates)
+        if line := "makes" if n == 0 else rng.choice(["before", "after"] + [None] * 8):
+            scene.changes[line].append("fire")
+
+    places = {name: Record(days=None, hours=ALL_DAY) for name in PLACES}
+    places["Church"].days = [2, 7]
+    return Record(
+        days=days, off=[4], hours=(6 * 60, 26 * 60), daylight=(7 * 60, 18 * 60),
+        longest_day=11 * 60, rest=12 * 60, move_time=45, move_cost=Decimal(70),
+        rates=rates, places=places, scenes=scenes,
+    )
+
+
+def varied_film(seed):
+    """A small film with any hours, places that have their own, and several changes."""
+    rng = random.Random(seed)
+    days, rates = rng.randint(2, 7), make_rates(rng)
+
+    def window(shortest):
+        first = rng.randrange(DAY)
+        return first, first + rng.randrange(shortest, DAY)
+
+    def some_days(chance):
+        return [day for day in range(1, days + 1) if rng.random() < chance]
+
+    scenes = {str(n): make_scene(rng, rates) for n in range(rng.randint(6, 14))}
+
+    # The changes follow one shuffled story, so they never go in a circle.
+    story = rng.sample(list(scenes.values()), len(scenes))
+    for name in ["fire", "haircut", "wrecked kitchen", "flood"]:
+        made_at = rng.randrange(len(story))
+        story[made_at].changes["makes"].append(name)
+        for at, scene in enumerate(story):
+            if at != made_at and rng.random() < 0.3:
+                scene.changes["before" if at < made_at else "after"].append(name)
+
+    places = {
+        name: Record(days=some_days(0.85), hours=window(10 * 60) if rng.random() < 0.6 else ALL_DAY)
+        for name in PLACES
     }
-    text = f"film Audit\ndays: {days}\noff: {DAY_OFF}\nhours: 06:00-02:00\ndaylight: 07:00-18:00\n"
-    text += f"longest day: 11h\nrest: 12h\nmove time: {MOVE_TIME}m\nmove cost: {MOVE_COST}\n"
-    text += "".join(f"actor {name}\nrate: {rate}\n" for name, rate in rates.items())
-    text += "".join(f"place {name}\n" for name in PLACES) + "days: 2, 7\n"
-    for label, scene in scenes.items():
-        text += f"scene {label}\nplace: {scene['place']}\ncast: {', '.join(scene['cast'])}\n"
-        text += f"length: {scene['length']}m\nlight: {scene['light']}\n"
-        text += f"{scene['fire']}: fire\n" if scene["fire"] else ""
-    return rates, scenes, text
+    return Record(
+        days=days, off=some_days(0.15), hours=rng.choice([ALL_DAY, window(12 * 60)]),
+        daylight=rng.choice([(rng.randint(240, 540), rng.randint(900, 1320)), window(6 * 60)]),
+        longest_day=rng.randint(5 * 60, DAY), rest=rng.randint(8 * 60, DAY),
+        move_time=rng.randint(0, 120), move_cost=Decimal(rng.choice(["0", "12.34", "500"])),
+        rates=rates, places=places, scenes=scenes,
+    )
+
+
+def file_text(film):
+    def listed(items):
+        return ", ".join(map(str, items))
+
+    def hours(window):
+        return "-".join(f"{at // 60:02}:{at % 60:02}" for at in (window[0], (window[1] - 1) % DAY + 1))
+
+    text = f"film Audit\ndays: {film.days}\noff: {listed(film.off)}\nhours: {hours(film.hours)}\n"
+    text += f"daylight: {hours(film.daylight)}\nlongest day: {film.longest_day}m\nrest: {film.rest}m\n"
+    text += f"move time: {film.move_time}m\nmove cost: {film.move_cost}\n"
+    text += "".join(f"actor {name}\nrate: {rate}\n" for name, rate in film.rates.items())
+    for name, place in film.places.items():
+        text += f"place {name}\nhours: {hours(place.hours)}\n"
+        text += "" if place.days is None else f"days: {listed(place.days)}\n"
+    for label, scene in film.scenes.items():
+        text += f"scene {label}\nplace: {scene.place}\ncast: {listed(scene.cast)}\n"
+        text += f"length: {scene.length}m\nlight: {scene.light}\n"
+        text += "".join(f"{line}: {listed(names)}\n" for line, names in scene.changes.items() if names)
+    return text
 
 
 def minutes(time):
-    return int(time[:2]) * 60 + int(time[3:5]) + (1440 if time.endswith("+1") else 0)
+    return int(time[:2]) * 60 + int(time[3:5]) + DAY * int(time[5:] or 0)
 
 
-def audit_day(day, sheet, scenes):
+def is_open(window, minute):
+    return any(window[0] <= minute % DAY + shift < window[1] for shift in (0, DAY))
+
+
+def audit_day(film, day, sheet):
     """Returns the day's scenes in order, and each actor's call and wrap."""
     rows = re.findall(rf"^  ({TIME})-({TIME}) +(\d+) ", sheet, re.M)
     calls, previous = {}, None
     for start, end, label in rows:
-        start, end, scene = minutes(start), minutes(end), scenes[label]
-        assert day != DAY_OFF and (scene["place"] != "Church" or day in CHURCH_DAYS)
-        assert end - start == scene["length"] and HOURS[0] <= start and end <= HOURS[1]
-        assert end - minutes(rows[0][0]) <= LONGEST_DAY
-        assert scene["light"] != "day" or DAYLIGHT[0] <= start and end <= DAYLIGHT[1]
-        assert scene["light"] != "night" or end <= DAYLIGHT[0] or start >= DAYLIGHT[1]
+        start, end, scene = minutes(start), minutes(end), film.scenes[label]
+        place = film.places[scene.place]
+        assert day not in film.off and (place.days is None or day in place.days)
+        assert end - start == scene.length and film.hours[0] <= start and end <= film.hours[1]
+        assert end - minutes(rows[0][0]) <= film.longest_day
+        for minute in range(start, end):
+            assert is_open(place.hours, minute)
+            assert scene.light in ("any", "day" if is_open(film.daylight, minute) else "night")
         if previous:
-            assert start >= previous[0] + (MOVE_TIME if previous[1] != scene["place"] else 0)
-        previous = (end, scene["place"])
-        for actor in scene["cast"]:
+            assert start >= previous[0] + (film.move_time if previous[1] != scene.place else 0)
+        previous = (end, scene.place)
+        for actor in scene.cast:
             calls[actor] = (calls.get(actor, (start,))[0], end)
 
     printed = re.findall(rf"^  (Actor\d) +({TIME}) +({TIME})", sheet, re.M)
@@ -63,46 +136,63 @@ def audit_day(day, sheet, scenes):
     return [label for _, _, label in rows], calls
 
 
-def audit(seed, days, scene_count):
-    """Returns how many scenes were left out."""
-    rates, scenes, text = make_film(random.Random(seed), days, scene_count)
-    run = subprocess.run([os.environ["PROGRAM"], "-"], input=text, capture_output=True, text=True)
-    assert run.stderr == "", run.stderr
-    sheets, ending = run.stdout.split("WHO WORKS, WHO WAITS")
-    order, worked, rested_at = [], {actor: [] for actor in rates}, {}
-    for day, sheet in enumerate(sheets.split("\nDAY ")[1:], 1):
-        labels, calls = audit_day(day, sheet, scenes)
-        order += labels
-        for actor, (call, wrap) in calls.items():
-            assert day * 1440 + call >= rested_at.get(actor, 0)
-            rested_at[actor] = day * 1440 + wrap + REST
-            worked[actor].append(day)
+def audit_changes(film, order):
+    made_by = {name: label for label, scene in film.scenes.items() for name in scene.changes["makes"]}
+    for label, scene in film.scenes.items():
+        for name in scene.changes["before"]:
+            assert made_by[name] not in order or label in order[: order.index(made_by[name])]
+        for name in scene.changes["after"]:
+            assert label not in order or made_by[name] in order[: order.index(label)]
 
-    left_out = re.findall(r"^  (\d+) ", ending.partition("NOT FITTING")[2], re.M)
-    assert sorted(order + left_out) == sorted(scenes)
-    assert run.returncode == (1 if left_out else 0)
 
-    for label, scene in scenes.items():
-        if scene["fire"] == "before" and "0" in order:
-            assert label in order[: order.index("0")]
-        if scene["fire"] == "after" and label in order:
-            assert "0" in order[: order.index(label)]
-
-    places = [scenes[label]["place"] for label in order]
-    total = Decimal(MOVE_COST) * sum(a != b for a, b in zip(places, places[1:]))
+def audit_cost(film, order, worked, ending):
+    places = [film.scenes[label].place for label in order]
+    total = film.move_cost * sum(a != b for a, b in zip(places, places[1:]))
     for actor, own in worked.items():
         paid = range(own[0], own[-1] + 1) if own else []
-        marks = ["W" if day in own else "-" if day in paid else "." for day in range(1, days + 1)]
+        marks = ["W" if day in own else "-" if day in paid else "." for day in range(1, film.days + 1)]
         counts = [str(n) for n in (len(own), len(paid) - len(own), len(paid))]
-        pay = rates[actor] * len(paid)
+        pay = film.rates[actor] * len(paid)
         row = re.search(rf"^  {actor} (.*)", ending, re.M)[1].split()
-        assert row == marks + counts + [f"{rates[actor]:,.2f}", f"{pay:,.2f}"]
+        assert row == marks + counts + [f"{film.rates[actor]:,.2f}", f"{pay:,.2f}"]
         total += pay
 
     assert re.search(r"Total +(\S+)", ending)[1] == f"{total:,.2f}"
+
+
+def audit(film):
+    """Returns how many scenes were left out."""
+    run = subprocess.run(
+        [os.environ["PROGRAM"], "-"], input=file_text(film), capture_output=True, text=True
+    )
+    assert run.stderr == "", run.stderr
+    sheets, ending = run.stdout.split("WHO WORKS, WHO WAITS")
+    order, worked, rested_at = [], {actor: [] for actor in film.rates}, {}
+    for day, sheet in enumerate(sheets.split("\nDAY ")[1:], 1):
+        labels, calls = audit_day(film, day, sheet)
+        order += labels
+        for actor, (call, wrap) in calls.items():
+            assert day * DAY + call >= rested_at.get(actor, 0)
+            rested_at[actor] = day * DAY + wrap + film.rest
+            worked[actor].append(day)
+
+    left_out = re.findall(r"^  (\d+) ", ending.partition("NOT FITTING")[2], re.M)
+    assert sorted(order + left_out) == sorted(film.scenes)
+    assert run.returncode == (1 if left_out else 0)
+    audit_changes(film, order)
+    audit_cost(film, order, worked, ending)
     return len(left_out)
 
 
-assert audit(seed=1, days=10, scene_count=35) == 0
-assert audit(seed=2, days=7, scene_count=50) > 0
-audit(seed=3, days=999, scene_count=2000)  # the most days that a file may give
+assert audit(usual_film(seed=1, days=10, scene_count=35)) == 0
+assert audit(usual_film(seed=2, days=7, scene_count=50)) > 0
+audit(usual_film(seed=3, days=999, scene_count=2000))  # the most days that a file may give
+
+# Shooting nothing would keep every rule, so most of these scenes have to fit.
+scenes = left_out = 0
+for seed in range(60):
+    print(f"varied film {seed}", flush=True)
+    film = varied_film(seed)
+    scenes += len(film.scenes)
+    left_out += audit(film)
+assert 0 < left_out < scenes / 2, f"{left_out} of {scenes} scenes were left out"
