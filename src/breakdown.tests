@@ -94,6 +94,14 @@ test "a rate is whole cents, and never rounded" {
   expect mistake_in("actor Mara\nrate: {rate}").starts_with("6: rate: expected an amount")
 }
 
+test "the limits themselves are allowed" {
+  expect mistake_in("actor Mara\nrate: 1000000000") == "no mistake"
+  expect mistake_in("start: 9999-12-23") == "no mistake"
+  expect mistake_in("start: 9999-12-24") == "5: start: the shoot would end after 9999"
+  expect read_film(settings.replace("days: 9", "days: 999")).calendar.days == 999
+  expect read_film(settings.replace("days: 9", "days: 1000")) fails Mistake { line: 2, .. }
+}
+
 test "days have to be within the shoot" {
   days = each("0", "10", "3-2", "1-10", "1-", "Monday", "99999999999999999999")
   expect mistake_in("off: {days}").starts_with("5: off: expected days from 1 to 9")
@@ -129,6 +137,11 @@ test "every name counts in a line that lists several changes" {
   expect film.changes == ["haircut", "wrecked kitchen"].map(name => {
     Change { name, made_by: SceneId(1), before: [SceneId(0)], after: [SceneId(2)] }
   })
+}
+
+test "a change that's named twice in a line counts once" {
+  film = read_film(settings + scenes_with(["before: a, A", "makes: a", "after: a, a"]))
+  expect film.changes[0].before == [SceneId(0)] and film.changes[0].after == [SceneId(2)]
 }
 
 test "a misspelled change isn't ignored" {

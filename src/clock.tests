@@ -7,6 +7,10 @@ test "a window needs two different times of day" {
   expect parse_window(text) is none
 }
 
+test "a time isn't guessed from too few digits or too many" {
+  expect parse_window("{each("7:5", "7:005", "007:05", "7:", ":30")}-19:00") is none
+}
+
 expect parse_length("1h30m") == 90 and parse_length("1.5h") == 90 and parse_length("1h 30m") == 90
 
 test "a length is whole minutes, with a unit, and at most a day" {
@@ -17,7 +21,11 @@ test "a length reads back as it's shown" (minutes: Minutes) {
   expect parse_length(length_text(minutes)) == minutes
 }
 
+expect [45, 60, 65].map(length_text) == ["45m", "1h", "1h05m"]
 expect range_text(1290, 1530) == "21:30-01:30+1"
+
+// Without its mark, a call at midnight would read as one a whole day earlier.
+expect [0, 1439, 1440, 2880].map(at => time_text(at)) == ["00:00", "23:59", "00:00+1", "00:00+2"]
 
 test "a window covers a scene if it's open in each of its minutes" (
   window: Window,

@@ -30,6 +30,11 @@ test "each obstacle is named" {
     == "NOT FITTING\n  3 Short hair  no room was found for its 3h\n"
 }
 
+test "a scene may take the whole of the longest day" {
+  film = Film { ..samples.haircut(), longest_day: 3 * 60 }
+  expect own_obstacle(film, film.scenes[2]) is none
+}
+
 // Whether the rules allow a scene at any time at all, with no other scene or change in its way.
 fn fits_alone(film: Film, scene: Scene) -> Bool {
   alone = Film { ..film, scenes: [scene], changes: [] }

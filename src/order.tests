@@ -16,3 +16,9 @@ test "however an order is varied, it has each scene once and packs within the ru
     _ = approve(film, gaps.close(film, packer.shots))
   }
 }
+
+test "gathering moves the chosen scenes, and leaves no copy behind" {
+  var order = Order { days: [[SceneId(0), SceneId(1)], [SceneId(2)], [SceneId(3)]], scene_count: 4 }
+  order.gather(1, scene => Int(scene) % 3 == 0)
+  expect order.days.map(ids => ids.map(id => Int(id))) == [[1], [2, 0, 3], []]
+}

@@ -30,6 +30,13 @@ test "after a night shoot, an actor's call waits for the rest to end" {
     == [shot(3, 1, "18:00-21:00"), shot(4, 2, "06:00-07:00"), shot(1, 2, "09:00-11:00")]
 }
 
+test "a night scene that's listed first doesn't use up the first draft's day" {
+  var film = haircut()
+  film.changes.clear()
+  film.scenes.swap(0, 2)
+  expect first_draft(film).map(each => Int(each.day)) == [1, 1, 1, 1]
+}
+
 test "every first draft keeps the rules" (seed: u32, scenes: u8) {
   film = each(awkward(seed, scenes % 25, 5), any_film(seed, scenes % 25, 5))
   _ = approve(film, first_draft(film))

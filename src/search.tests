@@ -1,7 +1,8 @@
 import ./arbitrary { any_film }
 import ./breakdown
 import ./cost
-import ./film { Money }
+import ./film { Money, SceneId }
+import ./gaps
 import ./samples { awkward, haircut, shot }
 import ./schedule { approve }
 
@@ -48,6 +49,30 @@ test "the plan keeps the rules, and is no worse than the first draft" (seed: u32
   shots = best_shots(film, 40, seed)
   expect outcome(film, shots) <= outcome(film, first_draft(film))
   expect score.of(film, shots).cents == outcome(film, shots).1.units
+}
+
+// Whether the rules allow one more scene at any minute, with the other shots staying as they are.
+fn has_room_for(film: Film, shots: [Shot], scene: SceneId) -> Bool {
+  hours = film.calendar.hours
+  length = film.scenes[scene].length
+  for day in 1..=film.calendar.days {
+    for start in hours.from..=hours.end() - length {
+      var more = copy shots
+      at = shots.count(shot => (shot.day, shot.start) < (day, start))
+      more.insert(at, Shot { scene, day, start, end: start + length })
+      _ = approve(film, more) catch _ { continue }
+      return true
+    }
+  }
+
+  false
+}
+
+test "a small film leaves out no scene that could just be added" {
+  set_time_limit(120s)
+  film = any_film(each(0..40), 10, 3)
+  shots = gaps.close(film, best_shots(film, 500, 1))
+  for scene in approve(film, shots).left_out() { expect not has_room_for(film, shots, scene) }
 }
 
 // Each of five places has one day's work, for two actors who overlap with the next place's.
