@@ -32,4 +32,4 @@
 - A file is refused, with a line number, if it has an unknown or repeated name or line, a change
   that no scene makes or that two do, or changes that go in a circle.
 - Prices are in whole cents, up to 1,000,000,000, with no currency. Lengths are whole minutes, up to
-  24h.
+  24h. A file is refused if its cost could pass what can be counted, about 92,000 trillion.

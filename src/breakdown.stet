@@ -132,6 +132,10 @@ pub fn read_film(text: Str) -> Film {
     film.scenes.push(scene)
   }
 
+  if not film.is_cost_in_range() {
+    fail Mistake { line: 1, message: "the prices could add up to more than can be counted" }
+  }
+
   film.changes = one_way.read_changes(scenes)
   refuse_circles(film, scenes)
   film

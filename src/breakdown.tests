@@ -102,6 +102,17 @@ test "the limits themselves are allowed" {
   expect read_film(settings.replace("days: 9", "days: 1000")) fails Mistake { line: 2, .. }
 }
 
+// A plan that paid them all for every day overflowed, and crashed the search.
+test "a cast whose pay couldn't be counted is refused" {
+  var text = settings.replace("days: 9", "days: 999")
+  for number in 1..=92_326 { text.add("actor {number}\nrate: 1000000000\n") }
+  expect read_film(text).actors.size == 92_326
+  expect read_film(text + "actor Last\nrate: 1000000000") fails Mistake {
+    line: 1,
+    message: "the prices could add up to more than can be counted",
+  }
+}
+
 test "days have to be within the shoot" {
   days = each("0", "10", "3-2", "1-10", "1-", "Monday", "99999999999999999999")
   expect mistake_in("off: {days}").starts_with("5: off: expected days from 1 to 9")

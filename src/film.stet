@@ -2,7 +2,8 @@
 import time
 import ./clock { Minutes, Window }
 
-// These two limits are far beyond any film. They keep the sums of money in range.
+// These two limits are far beyond any film. With `Film.is_cost_in_range`, they keep the sums of
+// money in range.
 pub const max_days = 999
 pub const max_price = 1_000_000_000
 
@@ -93,6 +94,13 @@ pub fn Film.is_move(self, from: SceneId, to: SceneId) -> Bool {
 
 pub fn Film.time_to_move(self, from: SceneId, to: SceneId) -> Minutes {
   if @is_move(from, to) { @move_time } else { 0 }
+}
+
+// Whether the cost could be counted even if everyone were paid for every day, with a move for every
+// scene.
+pub fn Film.is_cost_in_range(self) -> Bool {
+  daily_cents = @actors.sum(actor => i128(actor.rate.units))
+  daily_cents * @calendar.days + i128(@move_cost.units) * @scenes.size <= Int.max_value()
 }
 
 // For each scene, the scenes that have to be shot before it.
