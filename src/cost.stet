@@ -103,8 +103,6 @@ pub proof fn no_scenes_means_no_pay(schedule: Schedule, actor: ActorId, own: Eng
   require is_exact(schedule, actor, own)
   require every shot in schedule.shots { not acts_in(schedule.film, actor, shot) }
   claim own.pay == 0
-
-  count_run(own.days, 0, 0)
 }
 
 proof fn count_run(days: [Status], from: Int, to: Int) {

@@ -95,7 +95,6 @@ fn read_line(edit changes: Changes, line: Line, block: Block, scene: SceneId) {
   field = block.optional(line.name) else return
   names = field.items()
   for at, name in names {
-    invariant has_all_of(changes, old changes)
     invariant every done in names[..at] {
       is_recorded(changes, line, unicode.name_key(done), scene)
     }
