@@ -66,8 +66,7 @@ with `#` is a comment. A line in **bold** is required.
 
 ## What's sure
 
-**Checked on every run,** before anything is printed, by a check that's proved to let through only
-a plan in which:
+**Checked on every run,** before anything is printed, against the film as it was read:
 - no scene is shot twice;
 - a change is shot only after every scene that needs the thing intact, and a scene that needs it
   changed only after the change;
@@ -75,13 +74,30 @@ a plan in which:
 - each scene has its full length, in its light, in working hours and while its place is lent;
 - scenes don't overlap, there's time for each move, and no day is too long.
 
-**Proved** of any such plan:
+The check is proved to accept every plan that keeps these rules, to refuse every other, and never to
+crash or hang. That the planner's plans do keep them is only tested. If one didn't, the command
+would stop with an error and print no plan.
+
+**Proved** of any plan that passes:
+- By the clock, no two scenes overlap, and every scene that needs something intact has wrapped when
+  the scene that changes it starts.
 - The scenes that don't fit are exactly those that aren't shot, each once.
 - An actor's paid days are exactly those from their first to their last, and each is rightly counted
-  as working or waiting. Their pay is those days times their rate.
+  as working or waiting. Their pay is those days times their rate, and nothing if they have no scene.
 - The total is everyone's pay, plus the move cost for each change of place.
 
-**Only tested:** reading the file, turning the plan and its figures into text, the reasons why scenes
-don't fit, and that the search finds a valid, good plan. On three-scene films it matches a trial of
-every plan. On real ones, a cheaper plan may exist, and "no room was found" doesn't prove that
-there's none.
+These proofs stop at the figures. Turning them into text is only tested, in part by test/audit.py,
+which checks what the built program prints against the rules, with none of its code.
+
+**Proved** on the way to the plan:
+- The film has as many scenes as the file has `scene` blocks. Each name in a `before` or `after` line
+  ties that scene to the one that `makes` the change. This starts from the file as split into blocks,
+  lines and names. The splitting is only tested, and so is the rest of reading: the settings, rates,
+  places and casts, the scenes' order, that no tie is made up, and the refusal of a bad file.
+- The search is given `--seed` and `--effort`, and its plan goes through the step that closes a day's
+  gaps before it's checked. What the search and that step do is only tested.
+
+**Only tested,** besides: the exit codes, the reasons why scenes don't fit, how plans are ranked, and
+that the search finds a good plan. On 60 three-scene films it matches a trial of every plan, ties
+included. On real ones, a cheaper plan may exist, and "no room was found" doesn't prove that there's
+none.
