@@ -55,6 +55,38 @@ test "nobody is called just to wait for nightfall" with scenarios {
   })
 }
 
+// What's printed for a two-hour scene, given the film's working hours and its place's lines.
+fn plan_with_loan(hours: Str, loan: Str) -> Text {
+  result = run_command("-", input: """
+    film Loan
+      days: 5
+      hours: {hours}
+      daylight: 07:00-18:00
+      move cost: 0
+    place Office
+      {loan}
+    scene 1
+      place: Office
+      length: 2h
+    """)
+  result.stdout
+}
+
+test "a place that's lent for a night isn't used on the morning before it" with scenarios {
+  with_tool(() => {
+    loan = "days: 3\nhours: 18:00-09:00"
+    expect plan_with_loan("07:00-23:00", loan).contains("DAY 3\n  Call 18:00, wrap 20:00.")
+    expect plan_with_loan("07:00-17:00", loan).contains("DAY 4\n  Call 07:00, wrap 09:00.")
+  })
+}
+
+test "a night shoot doesn't use a place on the morning after the day it's lent" with scenarios {
+  with_tool(() => {
+    plan = plan_with_loan("18:00-11:00", "days: 3\nhours: 09:00-17:00")
+    expect plan.contains("DAY 2\n  Call 09:00+1, wrap 11:00+1.")
+  })
+}
+
 // Each scene fills a day. The first draft makes Mara wait, and many orders are equally cheap.
 fn film_with_ties() -> Text {
   var text = "film Ties\ndays: 4\ndaylight: 07:00-18:00\nmove cost: 0\n"
