@@ -1,7 +1,7 @@
 // The rules of a shoot. Only `approve` can make a Schedule, and only a Schedule can be printed, so
 // no mistake in the search can reach a call sheet.
 import ./clock { Time, minutes_per_day }
-import ./film { ActorId, Change, Day, Film, SceneId }
+import ./film { ActorId, Calendar, Change, Day, Film, Place, SceneId }
 
 // When one scene is shot.
 pub data Shot { scene: SceneId, day: Day, start: Time, end: Time }
@@ -29,6 +29,19 @@ pub spec fn is_move(film: Film, first: Shot, second: Shot) -> Bool {
     and from.place != to.place
 }
 
+// By the lender's clock, the whole shot is within hours that open on a day that the place is lent.
+// But the small hours of a night shoot belong to its own day, and so does a place that never
+// closes.
+spec fn is_within_loan(calendar: Calendar, place: Place, shot: Shot) -> Bool {
+  hours = place.hours
+  is_in_small_hours = hours.from < calendar.daylight.from and shot.start >= 24 * 60 + hours.from
+  if is_in_small_hours or hours.length == 24 * 60 { return place.days.has(shot.day) }
+  any day in place.days {
+    opens = 24 * 60 * (day - shot.day) + hours.from
+    opens <= shot.start and shot.end <= opens + hours.length
+  }
+}
+
 // A scene gets its full length, in working hours, in its light and while its place is lent.
 spec fn is_possible(film: Film, shot: Shot) -> Bool {
   scene = film.scenes.get(Int(shot.scene)) else return false
@@ -37,7 +50,7 @@ spec fn is_possible(film: Film, shot: Shot) -> Bool {
   shot.end == shot.start + scene.length
     and shot.day <= calendar.days
     and not calendar.days_off.has(shot.day)
-    and place.days.has(shot.day)
+    and is_within_loan(calendar, place, shot)
     and calendar.hours.from <= shot.start
     and shot.end <= calendar.hours.from + calendar.hours.length
     and every minute in shot.start..shot.end {

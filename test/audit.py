@@ -112,6 +112,17 @@ def is_open(window, minute):
     return any(window[0] <= minute % DAY + shift < window[1] for shift in (0, DAY))
 
 
+def is_lent(film, place, day, start, end):
+    """Whether one of the place's loans holds the whole scene. Times count from `day`'s midnight."""
+    opens, closes = place.hours
+    if place.days is None:
+        return True
+    if place.hours == ALL_DAY or (opens < film.daylight[0] and start >= DAY + opens):
+        return day in place.days
+    midnights = [(lent - day) * DAY for lent in place.days]
+    return any(midnight + opens <= start and end <= midnight + closes for midnight in midnights)
+
+
 def audit_day(film, day, sheet):
     """Returns the day's scenes in order, and each actor's call and wrap."""
     rows = re.findall(rf"^  ({TIME})-({TIME}) +(\d+) ", sheet, re.M)
@@ -119,7 +130,7 @@ def audit_day(film, day, sheet):
     for start, end, label in rows:
         start, end, scene = minutes(start), minutes(end), film.scenes[label]
         place = film.places[scene.place]
-        assert day not in film.off and (place.days is None or day in place.days)
+        assert day not in film.off and is_lent(film, place, day, start, end)
         assert end - start == scene.length and film.hours[0] <= start and end <= film.hours[1]
         assert end - minutes(rows[0][0]) <= film.longest_day
         for minute in range(start, end):
