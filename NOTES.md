@@ -24,6 +24,9 @@
   days and moves wins, and then the one that finishes on an earlier day.
 - A night that runs past midnight belongs to the day that it started on, for pay and for a place's
   days. Its times are printed like 01:00+1.
+- A place's hours belong to the day on which they open. So `days: 3` with `hours: 18:00-09:00` lasts
+  until the morning of day 4, and doesn't include the morning of day 3. Hours that open between a
+  night shoot's midnight and sunrise belong to that night.
 - An actor's call is the start of their first scene that day, and their wrap is the end of their last.
 - A day's scenes are moved as late as they can go toward its last scene, so that people aren't
   called just to wait for nightfall.

@@ -32,7 +32,7 @@ fn any_calendar(edit rng: Rng, days: Day) -> Calendar {
 fn any_place(edit rng: Rng, name: Str, days: Day) -> Place {
   Place {
     name,
-    days: some_days(edit rng, days, 0.8),
+    days: if rng.chance(0.2) { none } else { some_days(edit rng, days, 0.8) },
     hours: if rng.chance(0.5) { clock.all_day } else { any_window(edit rng, 6 * 60) },
   }
 }

@@ -66,10 +66,7 @@ fn read_actor(block: Block) -> Actor {
 fn read_place(block: Block, days: Day) -> Place {
   Place {
     name: block.name,
-    days: match block.optional("days") {
-      some(field) => values.days(field, days)
-      none => List.filled_by(days, index => Day(index + 1))
-    },
+    days: block.optional("days").map(field => values.days(field, days)),
     hours: block.optional("hours").map(values.window) else clock.all_day,
   }
 }

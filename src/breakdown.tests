@@ -69,8 +69,7 @@ test "what's left unsaid has its usual value" {
   film = read_film(settings + "place Pier\nscene 1\nplace: Pier\nlength: 1h")
   expect film.calendar.hours.range_text() == "07:00-23:00"
   expect (film.longest_day, film.rest, film.move_time) == (720, 720, 60)
-  expect film.places[0].days == [1, 2, 3, 4, 5, 6, 7, 8, 9]
-    and film.places[0].hours == clock.all_day
+  expect film.places[0].days is none and film.places[0].hours == clock.all_day
   expect film.scenes[0].light == :any and film.scenes[0].cast.is_empty()
 }
 
@@ -242,7 +241,8 @@ fn file_text(film: Film, edit rng: Rng) -> Text {
     [settings_text(film, edit rng)],
     film.actors.map(actor => "actor {actor.name}\nrate: {actor.rate}\n"),
     film.places.map(place => {
-      "place {place.name}\ndays: {days_text(place.days)}\nhours: {window_text(place.hours)}\n"
+      days_line = place.days.map(days => "days: {days_text(days)}\n") else ""
+      "place {place.name}\n{days_line}hours: {window_text(place.hours)}\n"
     }),
     film.scene_ids().map(id => scene_text(film, id, edit rng)),
   ]

@@ -1,6 +1,6 @@
 // What the director tells us about her film.
 import time
-import ./clock { Minutes, Window }
+import ./clock { Minutes, Time, Window, minutes_per_day }
 
 // These two limits are far beyond any film. With `Film.is_cost_in_range`, they keep the sums of
 // money in range.
@@ -20,8 +20,8 @@ pub type Light = day | night | any
 
 pub data Actor { name: Text, rate: Price }
 
-// The days and hours are those for which the place is lent.
-pub data Place { name: Text, days: List<Day>, hours: Window }
+// The days and hours are those for which the place is lent. If `days` is none, it's every day.
+pub data Place { name: Text, days: List<Day>?, hours: Window }
 
 pub data Scene {
   label: Text,  // its number in the script, such as 12A
@@ -78,6 +78,20 @@ pub fn Calendar.hours_of(self, light: Light) -> Window {
     :night => @daylight.opposite()
     :any => clock.all_day
   }
+}
+
+pub fn Place.is_lent_on(self, day: Int) -> Bool {
+  days = @days else return true
+  Day.of(day) is some(known) and days.has(known)
+}
+
+// Which day's loan covers a time when a place is open: the shooting day's own (0), the day before's
+// (-1) or the day after's (1). It's the day on which the place opened, except that one which opens
+// in the small hours of a night shoot belongs to that night.
+pub fn Calendar.loan_offset(self, hours: Window, at: Time) -> Int {
+  if hours.length == minutes_per_day { return 0 }
+  if at < hours.from { return -1 }
+  if at >= minutes_per_day + hours.from and hours.from >= @daylight.from { 1 } else { 0 }
 }
 
 pub fn Film.scene_ids(self) -> List<SceneId> {

@@ -29,8 +29,8 @@ pub fn close(film: Film, take shots: List<Shot>) -> List<Shot> {
       if next_call[actor] is some(call) { end = min(end, call - film.rest - moment(shot.day, 0)) }
     }
 
-    start =
-      all_openings[shot.scene].latest(end - scene.length) else panic("a shot can stay where it is")
+    start = all_openings[shot.scene].latest(shot.day, end - scene.length)
+      else panic("a shot can stay where it is")
     shots[at] = Shot { ..shot, start, end: start + scene.length }
   }
 

@@ -20,16 +20,19 @@ fn windows(film: Film, scene: Scene) -> Text {
 
 // Why a scene couldn't be shot even if there were no others.
 fn own_obstacle(film: Film, scene: Scene) -> Text? {
+  place = film.places[scene.place]
   openings = Openings.new(film, scene)
   length = length_text(scene.length)
   if scene.length > film.longest_day {
     "takes {length}, and the longest day is {length_text(film.longest_day)}"
-  } else if not openings.has_any_day() {
-    "{film.places[scene.place].name} isn't lent on any shooting day"
+  } else if openings.has_any_day() {
+    none
+  } else if not film.calendar.shooting_days().any(day => place.is_lent_on(day)) {
+    "{place.name} isn't lent on any shooting day"
   } else if not openings.has_any_time() {
     "no {length} stretch is within {windows(film, scene)}"
   } else {
-    none
+    "the {length} stretches at {place.name} fall on days when it isn't lent, or nothing is shot"
   }
 }
 

@@ -30,6 +30,15 @@ test "each obstacle is named" {
     == "NOT FITTING\n  3 Short hair  no room was found for its 3h\n"
 }
 
+test "a place's night may end on a morning when nothing is shot" {
+  var film = samples.haircut()
+  film.calendar.hours = clock.Window { from: 6 * 60, length: 10 * 60 }
+  film.places[1].hours = clock.Window { from: 18 * 60, length: 15 * 60 }
+  film.places[1].days = [2]
+  expect own_obstacle(film, film.scenes[3])
+    == "the 1h stretches at Pier fall on days when it isn't lent, or nothing is shot"
+}
+
 test "a scene may take the whole of the longest day" {
   film = Film { ..samples.haircut(), longest_day: 3 * 60 }
   expect own_obstacle(film, film.scenes[2]) is none

@@ -87,6 +87,21 @@ test "a night shoot doesn't use a place on the morning after the day it's lent" 
   })
 }
 
+test "the small hours at a place belong to the night that they end" with scenarios {
+  with_tool(() => {
+    for hours in ["01:00-06:00", "00:00-24:00"] {
+      plan = plan_with_loan("23:00-03:00", "days: 3\nhours: {hours}")
+      expect plan.contains("DAY 2: nothing to shoot\n\nDAY 3\n")
+    }
+  })
+}
+
+test "a place with no days is lent on the night before the shoot too" with scenarios {
+  with_tool(() => {
+    expect plan_with_loan("07:00-17:00", "hours: 18:00-09:00").contains("DAY 1\n  Call 07:00")
+  })
+}
+
 // Each scene fills a day. The first draft makes Mara wait, and many orders are equally cheap.
 fn film_with_ties() -> Text {
   var text = "film Ties\ndays: 4\ndaylight: 07:00-18:00\nmove cost: 0\n"

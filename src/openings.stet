@@ -2,10 +2,11 @@
 import ./clock { Time }
 import ./film { Day, Film, Scene, SceneId }
 
-// An unbroken run of minutes, in any of which a scene can start.
-data Starts { first: Time, last: Time }
+// An unbroken run of minutes, in any of which a scene can start, and the days that it's open on.
+// The place doesn't close during a run, so all of it falls under one day's loan.
+data Starts { first: Time, last: Time, is_open_on: List<Bool> }
 
-pub type Openings { starts: List<Starts>, is_open_on: List<Bool> }
+pub type Openings { starts: List<Starts> }
 
 pub fn Openings.new(film: Film, scene: Scene) -> Openings {
   calendar = film.calendar
@@ -20,36 +21,40 @@ pub fn Openings.new(film: Film, scene: Scene) -> Openings {
     if edit starts.last() is some(run) and run.last == start - 1 {
       run.last = start
     } else {
-      starts.push(Starts { first: start, last: start })
+      offset = calendar.loan_offset(place.hours, start)
+      is_open_on = List.filled_by(calendar.days, index => {
+        day = Day(index + 1)
+        calendar.is_shooting_day(day) and place.is_lent_on(day + offset)
+      })
+
+      starts.push(Starts { first: start, last: start, is_open_on })
     }
   }
 
-  var is_open_on = List.filled(calendar.days, false)
-  for day in place.days { is_open_on[day - 1] = calendar.is_shooting_day(day) }
-  Openings { starts, is_open_on }
+  Openings { starts }
 }
 
 pub fn of_scenes(film: Film) -> SideTable<SceneId, Openings> {
   SideTable<SceneId, Openings>.filled_by(film.scenes, scene => Openings.new(film, scene))
 }
 
-pub fn Openings.has_day(self, day: Day) -> Bool { @is_open_on[day - 1] }
+fn Starts.has_day(self, day: Day) -> Bool { @is_open_on[day - 1] }
 
-// The first start at or after a time.
-pub fn Openings.earliest(self, from: Int) -> Time? {
+// The first start on a day, at or after a time.
+pub fn Openings.earliest(self, day: Day, from: Int) -> Time? {
   for run in @starts {
-    if from <= run.last { return max(from, run.first) }
+    if from <= run.last and run.has_day(day) { return max(from, run.first) }
   }
 
   none
 }
 
-// The last start at or before a time.
-pub fn Openings.latest(self, until: Int) -> Time? {
-  run = try @starts.last_where(each => each.first <= until)
+// The last start on a day, at or before a time.
+pub fn Openings.latest(self, day: Day, until: Int) -> Time? {
+  run = try @starts.last_where(each => each.first <= until and each.has_day(day))
   min(until, run.last)
 }
 
-pub fn Openings.has_any_day(self) -> Bool { @is_open_on.has(true) }
+pub fn Openings.has_any_day(self) -> Bool { @starts.any(run => run.is_open_on.has(true)) }
 
 pub fn Openings.has_any_time(self) -> Bool { not @starts.is_empty() }

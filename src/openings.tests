@@ -14,8 +14,8 @@ test "the openings are exactly the times that the rules allow" (seed: u32, day: 
   openings = Openings.new(film, film.scenes[0])
   today = Day(day % 3 + 1)
   for start in 0..=2 * clock.minutes_per_day {
-    is_open = openings.earliest(start) == start
-    expect (openings.latest(start) == start) == is_open
-    expect (is_open and openings.has_day(today)) == is_allowed(film, today, start)
+    is_open = openings.earliest(today, start) == start
+    expect (openings.latest(today, start) == start) == is_open
+    expect is_open == is_allowed(film, today, start)
   }
 }

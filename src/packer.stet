@@ -60,7 +60,7 @@ fn Packer.start_day(edit self, day: Day) {
 
 // Adds a scene to the end of the current day. If there's no way to, it changes nothing.
 fn Packer.add(edit self, scene: SceneId) -> Bool {
-  if @is_shot[scene] or not @openings[scene].has_day(@day) { return false }
+  if @is_shot[scene] { return false }
   if not @prerequisites[scene].all(earlier => @is_shot[earlier]) { return false }
   @shots.push(@earliest_shot(scene, @shots.size, 0) else return false)
 
@@ -85,7 +85,7 @@ fn Packer.earliest_shot(self, id: SceneId, position: Size, call: Int) -> Shot? {
   }
 
   for actor in scene.cast { ready = max(ready, @rested_at[actor]) }
-  start = try @openings[id].earliest(ready - moment(@day, 0))
+  start = try @openings[id].earliest(@day, ready - moment(@day, 0))
   Shot { scene: id, day: @day, start, end: start + scene.length }
 }
 

@@ -33,10 +33,11 @@ pub spec fn is_move(film: Film, first: Shot, second: Shot) -> Bool {
 // But the small hours of a night shoot belong to its own day, and so does a place that never
 // closes.
 spec fn is_within_loan(calendar: Calendar, place: Place, shot: Shot) -> Bool {
+  days = place.days else return true
   hours = place.hours
   is_in_small_hours = hours.from < calendar.daylight.from and shot.start >= 24 * 60 + hours.from
-  if is_in_small_hours or hours.length == 24 * 60 { return place.days.has(shot.day) }
-  any day in place.days {
+  if is_in_small_hours or hours.length == 24 * 60 { return days.has(shot.day) }
+  any day in days {
     opens = 24 * 60 * (day - shot.day) + hours.from
     opens <= shot.start and shot.end <= opens + hours.length
   }
@@ -175,7 +176,7 @@ fn can_be_shot(film: Film, shot: Shot) -> Bool {
   calendar = film.calendar
   shot.end - shot.start == scene.length
     and calendar.is_shooting_day(shot.day)
-    and place.days.has(shot.day)
+    and place.is_lent_on(shot.day + calendar.loan_offset(place.hours, shot.start))
     and calendar.hours.from <= shot.start
     and shot.end <= calendar.hours.end()
     and place.hours.covers(shot.start, scene.length)

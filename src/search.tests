@@ -100,7 +100,6 @@ test "nobody waits if nobody has to, even if they work for nothing" {
 test "of the days that cost the same, the earliest are used" {
   var film = relay(100)
   film.calendar.days = 9
-  for edit place in film.places { place.days = [1, 2, 3, 4, 5, 6, 7, 8, 9] }
   expect outcome(film, best_shots(film, 5000, each(1..=3))) == (0, 1400, 10 + 4, 5)
 }
 
