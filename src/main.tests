@@ -55,6 +55,17 @@ test "nobody is called just to wait for nightfall" with scenarios {
   })
 }
 
+test "in winter, nobody is called before dawn just to wait for nightfall" with scenarios {
+  with_tool(() => {
+    var text = "film Winter\ndays: 1\ndaylight: 08:00-16:00\nmove cost: 0\nplace Pier\n"
+    for number in 1..=2 {
+      text.add("scene {number}\nplace: Pier\nlength: 1h\nlight: night\n")
+    }
+
+    expect run_command("-", input: text).stdout.contains("Call 16:00, wrap 18:00.")
+  })
+}
+
 // What's printed for a two-hour scene, given the film's working hours and its place's lines.
 fn plan_with_loan(hours: Str, loan: Str) -> Text {
   result = run_command("-", input: """
