@@ -1,7 +1,11 @@
+import random
 import ./arbitrary { any_film }
-import ./packer { first_draft }
+import ./film { Day }
+import ./order { Order }
+import ./packer { Packer, first_draft }
 import ./samples { awkward, haircut, shot }
 import ./schedule { approve }
+import ./clock
 
 test "a day's scenes close up toward its night scene, but stay in their light" {
   expect close(haircut(), [
@@ -47,5 +51,47 @@ test "each day wraps when it did, and no earlier scene could be any later" (seed
       delayed[at] = Shot { ..moved, start: moved.start + delay, end: moved.end + delay }
       expect not is_approved(film, delayed)
     }
+  }
+}
+
+// Times one day's scenes again, each at the first half hour from `call` on that the rules allow.
+fn retimed(film: Film, plan: [Shot], day: Day, call: Int) -> List<Shot>? {
+  earlier = plan.filter(shot => shot.day < day)
+  later = plan.filter(shot => shot.day > day)
+  var today = List<Shot>(), start = call
+  for shot in plan.filter(each => each.day == day) {
+    loop {
+      end = try clock.Time.of(start + shot.end - shot.start)
+      today.push(Shot { ..shot, start, end })
+      if is_approved(film, earlier + today + later) { break }
+      _ = today.pop()
+      start += 30
+    }
+  }
+
+  today
+}
+
+// How long a day's shots take from call to wrap, and when they wrap.
+fn length_and_wrap(shots: [Shot]) -> (Int, Int) {
+  wrap = shots[shots.size - 1].end
+  (wrap - shots[0].start, wrap)
+}
+
+test "no other times for a day's scenes make it shorter, or as short and over sooner" {
+  seed = each(0..1000)
+
+  // The order stays as it is, so the changes don't matter. These films keep to half hours.
+  film = Film { ..awkward(seed, 7, 3), changes: [] }
+  var order = Order.of(film, []), rng = random.new(seed), packer = Packer.new(film)
+  for _ in 0..10 { order.vary(film, edit rng) }
+  packer.pack(order)
+  closed = close(film, packer.shots)
+  for day in Set.of(closed.map(shot => shot.day)) {
+    // The days before this one are taken as they were packed, since closing them comes second.
+    plan = packer.shots.filter(shot => shot.day < day) + closed.filter(shot => shot.day >= day)
+    calls = List.filled_by(96, half_hours => half_hours * 30)
+    best = calls.filter_map(call => retimed(film, plan, day, call)).map(length_and_wrap).min()
+    expect length_and_wrap(closed.filter(shot => shot.day == day)) == best
   }
 }
