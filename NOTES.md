@@ -28,8 +28,8 @@
   until the morning of day 4, and doesn't include the morning of day 3. Hours that open between a
   night shoot's midnight and sunrise belong to that night.
 - An actor's call is the start of their first scene that day, and their wrap is the end of their last.
-- A day's scenes are moved as late as they can go toward its last scene, so that people aren't
-  called just to wait for nightfall.
+- Once its scenes and their order are chosen, a day is timed to be as short as it can, so that people
+  aren't called just to wait for nightfall. Of the equally short timings, it gets the earliest wrap.
 - The daylight is the same on every day, and every day has 24 hours. For a shoot across the night
   when the clocks go forward, add an hour to the rest.
 - A file is refused, with a line number, if it has an unknown or repeated name or line, a change

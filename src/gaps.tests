@@ -1,11 +1,11 @@
 import random
 import ./arbitrary { any_film }
+import ./clock
 import ./film { Day }
 import ./order { Order }
 import ./packer { Packer, first_draft }
 import ./samples { awkward, haircut, shot }
 import ./schedule { approve }
-import ./clock
 
 test "a day's scenes close up toward its night scene, but stay in their light" {
   expect close(haircut(), [
@@ -36,13 +36,15 @@ fn is_approved(film: Film, shots: [Shot]) -> Bool {
   true
 }
 
-test "each day wraps when it did, and no earlier scene could be any later" (seed: u32) {
+test "a wrap moves only to shorten its day, and no earlier scene could be later" (seed: u32) {
   film = any_film(seed, 10, 3)
   draft = first_draft(film)
   closed = close(film, draft)
   for at, moved in closed {
     if closed.get(at + 1)?.day != moved.day {
-      expect moved == draft[at]
+      was = length_and_wrap(draft.filter(shot => shot.day == moved.day))
+      now = length_and_wrap(closed.filter(shot => shot.day == moved.day))
+      expect moved == draft[at] or now.0 < was.0
       continue
     }
 
