@@ -131,3 +131,14 @@ test "a scene that's left out is offered the empty days" {
   search.top_up()
   expect search.best.score.left_out == 0
 }
+
+// Hundreds of two-minute shots, which two days can hold.
+fn shot_list(days: Int) -> Film {
+  var text = "film Shots\ndays: {days}\ndaylight: 07:00-18:00\nmove cost: 0\nplace Studio\n"
+  for number in 1..=600 { text.add("scene {number}\nplace: Studio\nlength: 2m\n") }
+  breakdown.read_film(text) catch e { panic("{e.message}") }
+}
+
+test "spare days don't make the search of a few crowded days any longer" {
+  expect usual_steps(shot_list(each(9, 60, 999))) <= usual_steps(shot_list(2))
+}
