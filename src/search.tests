@@ -1,7 +1,7 @@
 import ./arbitrary { any_film }
 import ./breakdown
 import ./cost
-import ./film { Money, SceneId }
+import ./film { Day, Money, SceneId }
 import ./gaps
 import ./samples { awkward, haircut, shot }
 import ./schedule { approve }
@@ -141,4 +141,18 @@ fn shot_list(days: Int) -> Film {
 
 test "spare days don't make the search of a few crowded days any longer" {
   expect usual_steps(shot_list(each(9, 60, 999))) <= usual_steps(shot_list(2))
+}
+
+// A scene that's added to a day can make the packer time all of that day's scenes again. A billion
+// such timings take a few seconds.
+test "however crowded its days get, a usual search times a few billion scenes at most" (
+  seed: u32,
+  days: Day,
+) {
+  var film = Film { ..any_film(seed, 300, days), changes: [] }, rng = random.new(seed)
+  long_scenes = each(0, 10, 150)
+  for edit scene in film.scenes[long_scenes..] { scene.length = rng.between(1, 3) }
+
+  crowds = first_draft(film).chunks_by(shot => Int(shot.day)).map(day => Int(day.size))
+  expect usual_steps(film) * crowds.sum(crowd => crowd * crowd) <= 2_000_000_000
 }
