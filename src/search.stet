@@ -138,8 +138,11 @@ fn work_per_step(film: Film) -> Int {
   appearances = film.scenes.sum(scene => Int(scene.cast.size))
   waits = film.changes.sum(change => change.before.size + change.after.size)
 
-  // Each scene that's offered to a full day makes the packer time that day again.
-  retiming = scenes * scenes / (5 * max(film.calendar.shooting_days().size, 1))
+  // Each scene that's offered to a full day makes the packer time that day again. However many days
+  // there are, short scenes crowd into a few, since that saves pay.
+  even_share = scenes / max(film.calendar.shooting_days().size, 1)
+  crowds = film.scenes.sum(scene => (film.longest_day / scene.length).clamp(even_share, scenes))
+  retiming = crowds / 5
   film.calendar.days + film.actors.size + 3 * scenes + appearances + waits + retiming
 }
 
