@@ -8,6 +8,18 @@
 - **Is a change of place overnight a move?** We say yes, since the gear still has to go there.
 - **Does the crew need overnight rest too?** The spec names only actors, so only they get it. To
   protect the director as well, list her as an actor with a rate of 0, in every scene.
+- **When does a night shoot's day end?** We say with its working hours, even after sunrise. With
+  `hours: 18:00-11:00`, a scene at 09:00+1 may fall on a day off, or on the morning after the last
+  day of a place that has no hours. A café lent 07:00-19:00 can be booked for 07:00+1 too, if the sun
+  rises later than that. The other way is to end the day at sunrise, or to ask for both dates.
+- **Should waiting within a day count against a plan?** We say no, since it isn't paid. So a night
+  scene may be put before dawn, ahead of day scenes and a long wait, where another order would cost
+  the same and have none. The other way is to make it one more tie-break.
+- **Should `daylight: 7:00-6:30` be refused?** We read every time by the 24-hour clock, so that's a
+  sunset on the next morning, and a day scene may be put in the dark. A place's `9:00-5:00` is read
+  the same way. Refusing it would also refuse a northern summer's sunset after midnight.
+- **Should the plan follow the clocks and the seasons?** We say no, since the file has no time zone
+  and one daylight. On the night when the clocks go forward, 12 hours' rest is really 11.
 
 ## Rules that must always hold
 1. Every scene is shot exactly once, or I'm told that it doesn't fit.
@@ -28,11 +40,12 @@
   until the morning of day 4, and doesn't include the morning of day 3. Hours that open between a
   night shoot's midnight and sunrise belong to that night.
 - An actor's call is the start of their first scene that day, and their wrap is the end of their last.
-- Once its scenes and their order are chosen, a day is timed to be as short as it can, so that people
-  aren't called just to wait for nightfall. Of the equally short timings, it gets the earliest wrap.
+- Once its scenes and their order are chosen, a day is timed to be as short as the later days allow,
+  so that people aren't called just to wait for nightfall. If timings tie, the earliest wrap wins.
 - The daylight is the same on every day, and every day has 24 hours. For a shoot across the night
   when the clocks go forward, add an hour to the rest.
 - A file is refused, with a line number, if it has an unknown or repeated name or line, a change
   that no scene makes or that two do, or changes that go in a circle.
-- Prices are in whole cents, up to 1,000,000,000, with no currency. Lengths are whole minutes, up to
-  24h. A file is refused if its cost could pass what can be counted, about 92,000 trillion.
+- Prices are in whole cents, up to 1,000,000,000, with no currency, and `1.500` is one and a half.
+  Lengths are whole minutes, up to 24h. A file is refused if its cost could pass what can be counted,
+  about 92,000 trillion.

@@ -55,7 +55,7 @@ with `#` is a comment. A line in **bold** is required.
 | | move time | how long a change of place takes | 1h |
 | `actor` | **rate** | the pay for a day, such as `87.50` or `0` | |
 | `place` | days | the days that it's lent, such as `1-3, 7` | all |
-| | hours | the hours that it's lent | all |
+| | hours | the hours that it's lent; `18:00-09:00` lasts into the morning after each day | all |
 | `scene` | **place** | | |
 | | **length** | the time to shoot it, with setting up and any break | |
 | | cast | actors, with commas between them | nobody |
@@ -73,6 +73,9 @@ with `#` is a comment. A line in **bold** is required.
 - every actor has the full rest between days;
 - each scene has its full length, in its light, in working hours and while its place is lent;
 - scenes don't overlap, there's time for each move, and no day is too long.
+
+Here a day runs to the end of its working hours, even past midnight, and always has 24 hours. NOTES.md
+says what that means for days off, for a place's days and for the night when the clocks change.
 
 The check is proved to accept every plan that keeps these rules, to refuse every other, and never to
 crash or hang. That the planner's plans do keep them is only tested. If one didn't, the command
