@@ -113,6 +113,71 @@ test "a place with no days is lent on the night before the shoot too" with scena
   })
 }
 
+// A night scene at a café, given the film's lines about its times and the café's hours.
+fn coffee(times: Str, cafe_hours: Str) -> CommandResult {
+  run_command("-", input: """
+    film Coffee
+      days: 1
+      {times}
+      move cost: 50
+
+    actor Mara
+      rate: 100
+
+    place Cafe
+      hours: {cafe_hours}
+
+    scene 1: After dark
+      place: Cafe
+      cast: Mara
+      length: 2h
+      light: night
+    """)
+}
+
+test "times that may be by the twelve-hour clock are refused" with scenarios {
+  with_tool(() => {
+    advice = "use the 24-hour clock with two digits, such as 09:00-17:00"
+    expect coffee("daylight: 07:00-18:30", "9:00-5:00")
+      == refusal("line 10: hours: \"9:00-5:00\" could be a.m. or p.m.; {advice}")
+    expect coffee("daylight: 7:00-6:30", "09:00-23:00")
+      == refusal("line 3: daylight: \"7:00-6:30\" could be a.m. or p.m.; {advice}")
+  })
+}
+
+test "one digit will do in a range that's plainly by the 24-hour clock" with scenarios {
+  with_tool(() => {
+    expect coffee("daylight: 7:00-18:30\nhours: 07:00-01:00", "23:00-2:00") == CommandResult {
+      exit_code: 0,
+      stdout: """
+        Coffee
+        1 of 1 scene in 1 shooting day
+
+        DAY 1
+          Call 23:00, wrap 01:00+1. Daylight 07:00-18:30.
+
+          Time           Scene         Place  Light  Cast
+          23:00-01:00+1  1 After dark  Cafe   night  Mara
+
+          Actor  Call   Wrap     Scenes
+          Mara   23:00  01:00+1  1
+
+        WHO WORKS, WHO WAITS
+          Day   1  Works  Waits  Paid    Rate     Pay
+          Mara  W      1      0     1  100.00  100.00
+
+          W works    - waits, and is paid    . isn't paid
+
+        COST
+          1 paid day, 0 of them waiting  100.00
+          0 moves at 50.00                 0.00
+          Total                          100.00
+
+        """,
+    }
+  })
+}
+
 // Each scene fills a day. The first draft makes Mara wait, and many orders are equally cheap.
 fn film_with_ties() -> Text {
   var text = "film Ties\ndays: 4\ndaylight: 07:00-18:00\nmove cost: 0\n"
