@@ -64,6 +64,8 @@ fn read_actor(block: Block) -> Actor {
 }
 
 fn read_place(block: Block, days: Day) -> Place {
+  claim if succeeds { not has_twelve_hour(block, "hours") }
+
   Place {
     name: block.name,
     days: block.optional("days").map(field => values.days(field, days)),
@@ -102,10 +104,21 @@ fn refuse_circles(film: Film, scenes: [Block]) {
   }
 }
 
+spec fn has_twelve_hour(block: Block, key: Str) -> Bool {
+  block.optional(key) is some(field) and clock.may_be_twelve_hour(field.value)
+}
+
 pub fn read_film(text: Str) -> Film {
   claim if succeeds and blocks.split(text) returns found {
     listed = found.filter(each => each.kind == :scene)
     result.scenes.size == listed.size and one_way.has_every_change(listed, result.changes)
+  }
+
+  claim if succeeds and blocks.split(text) returns found {
+    every block in found {
+      (if block.kind is :film | :place { not has_twelve_hour(block, "hours") })
+        and (if block.kind == :film { not has_twelve_hour(block, "daylight") })
+    }
   }
 
   all = blocks.split(text)
@@ -116,7 +129,10 @@ pub fn read_film(text: Str) -> Film {
     film.actors.push(read_actor(block))
   }
 
-  for block in all.filter(each => each.kind == :place) {
+  place_blocks = all.filter(each => each.kind == :place)
+  for at, block in place_blocks {
+    invariant every done in place_blocks[..at] { not has_twelve_hour(done, "hours") }
+
     places.add(block.name, block.line)
     film.places.push(read_place(block, film.calendar.days))
   }

@@ -184,9 +184,50 @@ test "a repeated actor or scene is refused" {
     == "9: scene 1 is listed twice"
 }
 
+// Each way to write an hour, and the hour that it stands for.
+fn written_hours() -> List<(Text, Int)> {
+  List.filled_by(10, hour => ("{hour}", Int(hour)))
+    + List.filled_by(24, hour => (hour.zero_pad(2), Int(hour)))
+}
+
+// A film with a range on line 5, as its daylight, its working hours or a place's hours.
+fn read_range(which: Str, range: Str) -> Window {
+  start = "film Ferry\ndays: 9\nmove cost: 80\n"
+  daylight = "daylight: 07:00-18:00"
+  match which {
+    "daylight" => read_film("{start}\ndaylight: {range}").calendar.daylight
+    "working" => read_film("{start}{daylight}\nhours: {range}").calendar.hours
+    else => read_film("place Pier\n\n\n\nhours: {range}\n{start}{daylight}").places[0].hours
+  }
+}
+
+test "any range is read as it's written, unless it may be by the twelve-hour clock" {
+  which = each("daylight", "working", "place")
+  dash = each("-", " - ")
+  on_dial = "1 2 3 4 5 6 7 8 9 01 02 03 04 05 06 07 08 09 10 11 12".words().list()
+  for (first, from) in written_hours() {
+    for (last, to) in written_hours() {
+      for (opens, closes) in [(0, 0), (0, 59), (59, 0)] {
+        range = "{first}:{opens.zero_pad(2)}{dash}{last}:{closes.zero_pad(2)}"
+        length = (to * 60 + closes - from * 60 - opens).floor_mod(24 * 60)
+        if on_dial.has(first) and on_dial.has(last) and "{first}{last}".size < 4 {
+          expect read_range(which, range) fails Mistake { line: 5, message }
+            and message.contains("use the 24-hour clock with two digits")
+        } else if length == 0 {
+          expect read_range(which, range) fails Mistake { line: 5, .. }
+        } else {
+          expect read_range(which, range) == Window { from: from * 60 + opens, length }
+        }
+      }
+    }
+  }
+}
+
 fn window_text(window: Window) -> Text {
   end = if window.end() > 24 * 60 { window.end() - 24 * 60 } else { window.end() }
-  [Int(window.from), end].map(at => "{at / 60}:{(at % 60).zero_pad(2)}").join("-")
+  times = [Int(window.from), end]
+  digits = if times.all(at => 1 <= at / 60 <= 12) { 2 } else { 1 }
+  times.map(at => "{(at / 60).zero_pad(digits)}:{(at % 60).zero_pad(2)}").join("-")
 }
 
 fn days_text(days: [Day]) -> Text { days.map(day => "{day}").join(", ") }

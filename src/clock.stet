@@ -59,6 +59,18 @@ pub fn parse_window(text: Str) -> Window? {
   Window { from, length: if from < to { to - from } else { to - from + minutes_per_day } }
 }
 
+// How many digits a time's hour is written with, if that hour is from 1 to 12.
+fn dial_digits(text: Str) -> Int? {
+  hour = (try parse_time(text)) / 60
+  if 1 <= hour <= 12 { text.trim().cut(':').0.size } else { none }
+}
+
+// Whether a range may be meant by the twelve-hour clock, as 9:00-5:00 and 09:00-5:00 may.
+pub fn may_be_twelve_hour(text: Str) -> Bool {
+  (first, some(last)) = text.cut('-') else return false
+  (dial_digits(first), dial_digits(last)) is (some(from), some(to)) and (from == 1 or to == 1)
+}
+
 // Reads 45m, 2h, 1.5h or 1h30m.
 pub fn parse_length(text: Str) -> Minutes? {
   micros = (try time.parse_duration(text)).micros()
