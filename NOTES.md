@@ -15,9 +15,6 @@
 - **Should waiting within a day count against a plan?** We say no, since it isn't paid. So a night
   scene may be put before dawn, ahead of day scenes and a long wait, where another order would cost
   the same and have none. The other way is to make it one more tie-break.
-- **Should `daylight: 7:00-6:30` be refused?** We read every time by the 24-hour clock, so that's a
-  sunset on the next morning, and a day scene may be put in the dark. A place's `9:00-5:00` is read
-  the same way. Refusing it would also refuse a northern summer's sunset after midnight.
 - **Should the plan follow the clocks and the seasons?** We say no, since the file has no time zone
   and one daylight. On the night when the clocks go forward, 12 hours' rest is really 11.
 
@@ -30,6 +27,7 @@
 5. A day scene is shot wholly in daylight, and a night scene wholly in the dark.
 6. Each day can really be shot: one scene at a time, with time to move, within the working hours,
    and only while we have the place.
+7. A range of times that may be by the twelve-hour clock, such as `9:00-5:00`, never yields a plan.
 
 ## Other rules
 - One more scene always beats any saving. Among plans that cost the same, the one with fewer paid

@@ -64,6 +64,11 @@ with `#` is a comment. A line in **bold** is required.
 | | before | the changes that mustn't have happened yet | none |
 | | after | the changes that must have happened | none |
 
+Write times by the 24-hour clock, with two digits, as in `09:00-17:00`. A range is refused if both
+its hours are from 1 to 12 and at least one has a single digit, such as `9:00-5:00`, `09:00-5:00` or
+`6:00-11:00`. Any other is read by the 24-hour clock, such as `7:00-18:30` or `23:00-2:00`. So the
+rule can't catch every slip: `11:00-10:00` still means 23 hours.
+
 ## What's sure
 
 **Checked on every run,** before anything is printed, against the film as it was read:
@@ -96,7 +101,9 @@ which checks what the built program prints against the rules, with none of its c
 - The film has as many scenes as the file has `scene` blocks. Each name in a `before` or `after` line
   ties that scene to the one that `makes` the change. This starts from the file as split into blocks,
   lines and names. The splitting is only tested, and so is the rest of reading: the settings, rates,
-  places and casts, the scenes' order, that no tie is made up, and the refusal of a bad file.
+  places and casts, the scenes' order, that no tie is made up, and the refusal of other bad files.
+- No film is read whose daylight, working hours or place's hours were judged to be possibly by the
+  twelve-hour clock. That judgment is only tested, on every way to write a range's two hours.
 - The search is given `--seed` and `--effort`, and its plan goes through the step that closes a day's
   gaps before it's checked. What the search and that step do is only tested.
 

@@ -5,6 +5,11 @@ import ./clock { Minutes, Window }
 import ./film { Day, Length, Light, Money, Price, max_days, max_price }
 
 pub fn window(field: Field) -> Window {
+  if clock.may_be_twelve_hour(field.value) {
+    advice = "use the 24-hour clock with two digits, such as 09:00-17:00"
+    fail field.mistake("\"{field.value}\" could be a.m. or p.m.; {advice}")
+  }
+
   clock.parse_window(field.value) else fail field.expected("two times such as 07:00-19:30")
 }
 
