@@ -1,28 +1,14 @@
 # Notes
 
 ## Open questions about the spec
-- **If a scene that needs something intact doesn't fit, may the change still be shot?** We say no.
-  The haircut is held back and listed as not fitting too, since the other scene could never be
-  picked up afterwards.
-- **Is a day off between an actor's first and last day paid?** We say yes: it's a day of waiting.
-- **Is a change of place overnight a move?** We say yes, since the gear still has to go there.
-- **Does the crew need overnight rest too?** The spec names only actors, so only they get it. To
-  protect the director as well, list her as an actor with a rate of 0, in every scene.
-- **When does a night shoot's day end?** We say with its working hours, even after sunrise. With
-  `hours: 18:00-11:00`, a scene at 09:00+1 may fall on a day off, or on the morning after the last
-  day of a place that has no hours. A café lent 07:00-19:00 can be booked for 07:00+1 too, if the sun
-  rises later than that. The other way is to end the day at sunrise, or to ask for both dates.
-- **Should waiting within a day count against a plan?** We say no, since it isn't paid. So a night
-  scene may be put before dawn, ahead of day scenes and a long wait, where another order would cost
-  the same and have none. The other way is to make it one more tie-break.
-- **Should the plan follow the clocks and the seasons?** We say no, since the file has no time zone
-  and one daylight. On the night when the clocks go forward, 12 hours' rest is really 11.
+None.
 
 ## Rules that must always hold
 1. Every scene is shot exactly once, or I'm told that it doesn't fit.
 2. Nothing is changed for good until every scene that needs it intact has been shot, and no scene
    that needs it changed is shot too early.
-3. Every actor gets the full rest between one day's wrap and their next call.
+3. The crew gets its full rest between one day's wrap and the next call, whoever is in the scenes,
+   and every actor gets theirs, however short the crew's is.
 4. An actor is paid for each day from their first to their last, and for no other.
 5. A day scene is shot wholly in daylight, and a night scene wholly in the dark.
 6. Each day can really be shot: one scene at a time, with time to move, within the working hours,
@@ -30,10 +16,23 @@
 7. A range of times that may be by the twelve-hour clock, such as `9:00-5:00`, never yields a plan.
 
 ## Other rules
+- Both rests go by the clock, also after a wrap past midnight, and exactly that long is enough. They
+  outrank fitting a scene in. A scene that they keep out is listed as one with no room.
+- The crew's rest is `crew rest`, or `rest` if that's left out. The crew isn't paid or charted.
+- A change of place overnight is a move. It needs its move time, but can be made within the rest, so
+  the two aren't added.
+- If a scene that needs something intact doesn't fit, the change is held back and listed as not
+  fitting too, since that scene could never be picked up afterwards.
+- A day off between an actor's first and last day is paid, as a day of waiting.
 - One more scene always beats any saving. Among plans that cost the same, the one with fewer paid
   days and moves wins, and then the one that finishes on an earlier day.
+- Waiting within a day isn't ranked, since it isn't paid. So a night scene may be put before dawn,
+  ahead of a long wait, where another order would cost the same and have none.
 - A night that runs past midnight belongs to the day that it started on, for pay and for a place's
   days. Its times are printed like 01:00+1.
+- A night shoot's day ends with its working hours, even after sunrise. With `hours: 18:00-11:00`, a
+  scene at 09:00+1 may fall on a day off, or on the morning after the last day of a place that has
+  no hours or opens before sunrise.
 - A place's hours belong to the day on which they open. So `days: 3` with `hours: 18:00-09:00` lasts
   until the morning of day 4, and doesn't include the morning of day 3. Hours that open between a
   night shoot's midnight and sunrise belong to that night.
@@ -41,7 +40,7 @@
 - Once its scenes and their order are chosen, a day is timed to be as short as the later days allow,
   so that people aren't called just to wait for nightfall. If timings tie, the earliest wrap wins.
 - The daylight is the same on every day, and every day has 24 hours. For a shoot across the night
-  when the clocks go forward, add an hour to the rest.
+  when the clocks go forward, add an hour to each rest.
 - A file is refused, with a line number, if it has an unknown or repeated name or line, a change
   that no scene makes or that two do, or changes that go in a circle.
 - Prices are in whole cents, up to 1,000,000,000, with no currency, and `1.500` is one and a half.
