@@ -74,6 +74,7 @@ pub fn any_film(seed: Int, scenes: Int, days: Day) -> Film {
     calendar: any_calendar(edit rng, days),
     longest_day: rng.between(3 * 60, minutes_per_day),
     rest: rng.between(0, minutes_per_day),
+    crew_rest: 0,
     move_time: rng.between(0, 3 * 60),
     move_cost: any_price(edit rng),
   }
@@ -88,5 +89,8 @@ pub fn any_film(seed: Int, scenes: Int, days: Day) -> Film {
 
   for number in 1..=scenes { film.scenes.push(any_scene(edit rng, film, number)) }
   film.changes = any_changes(edit rng, film)
+
+  // The crew's rest hides the actors' unless it's shorter, so often there's none.
+  if rng.chance(0.6) { film.crew_rest = rng.between(0, minutes_per_day) }
   film
 }

@@ -45,11 +45,15 @@ fn read_settings(all: [Block]) -> Film {
   block = found.first() else fail Mistake { line: 1, message: "expected \"film\" and a title" }
   if found.get(1) is some(second) { fail second.mistake("is a second film in one file") }
 
+  calendar = read_calendar(block)
+  longest_day = block.optional("longest day").map(values.length) else usual_longest_day
+  rest = block.optional("rest").map(values.minutes) else usual_rest
   Film {
     title: block.name,
-    calendar: read_calendar(block),
-    longest_day: block.optional("longest day").map(values.length) else usual_longest_day,
-    rest: block.optional("rest").map(values.minutes) else usual_rest,
+    calendar,
+    longest_day,
+    rest,
+    crew_rest: block.optional("crew rest").map(values.minutes) else rest,
     move_time: block.optional("move time").map(values.minutes) else usual_move_time,
     move_cost: values.price(block.required("move cost")),
   }

@@ -26,6 +26,7 @@ test "reads a film, with names in any case and blocks in any order" {
       daylight: 07:00-18:00
       longest day: 10h
       rest: 11h
+      crew rest: 9h30m
       move time: 45m
       move cost: 80.50
     actor Mara
@@ -48,6 +49,7 @@ test "reads a film, with names in any case and blocks in any order" {
     },
     longest_day: 600,
     rest: 660,
+    crew_rest: 570,
     move_time: 45,
     move_cost: 80.50,
     actors: [Actor { name: "Mara", rate: 150 }, Actor { name: "Jon", rate: 0 }],
@@ -68,10 +70,30 @@ test "reads a film, with names in any case and blocks in any order" {
 test "what's left unsaid has its usual value" {
   film = read_film(settings + "place Pier\nscene 1\nplace: Pier\nlength: 1h")
   expect film.calendar.hours.range_text() == "07:00-23:00"
-  expect (film.longest_day, film.rest, film.move_time) == (720, 720, 60)
+  expect (film.longest_day, film.rest, film.crew_rest, film.move_time) == (720, 720, 720, 60)
   expect film.places[0].days is none and film.places[0].hours == clock.all_day
   expect film.scenes[0].light == :any and film.scenes[0].cast.is_empty()
 }
+
+test "the crew rests as long as the actors, unless it has a line of its own" {
+  for (lines, rests) in [
+    ("rest: 10h", (600, 600)),
+    ("rest: 0m", (0, 0)),
+    ("crew rest: 0m", (720, 0)),
+    ("Crew Rest: 24h\nrest: 1.5h", (90, 1440)),
+  ] {
+    film = read_film(settings + lines)
+    expect (film.rest, film.crew_rest) == rests
+  }
+}
+
+test "the crew's rest is refused just as the actors' is" {
+  line = each("rest:", "rest: 12", "rest: -1h", "rest: 30s", "rest: 24h1m")
+  expect mistake_in(line).starts_with("5: rest: expected a length")
+  expect mistake_in("crew {line}") == mistake_in(line).replace("rest", "crew rest")
+}
+
+expect mistake_in("crew rest: 8h\ncrew rest: 9h") == "6: crew rest: already given on line 5"
 
 test "a mistake is reported with its line" {
   expect read_film("") fails Mistake { line: 1, message: "expected \"film\" and a title" }
@@ -250,6 +272,7 @@ fn settings_text(film: Film, edit rng: Rng) -> Text {
     "daylight: {window_text(calendar.daylight)}",
     "longest day: {film.longest_day}m",
     "rest: {film.rest}m",
+    "crew rest: {film.crew_rest}m",
     "move time: {film.move_time}m",
     "move cost: {film.move_cost}",
   ]

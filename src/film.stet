@@ -52,7 +52,8 @@ pub data Film {
   title: Text,
   calendar: Calendar,
   longest_day: Length,
-  rest: Minutes,
+  rest: Minutes,  // each actor's
+  crew_rest: Minutes,
   move_time: Minutes,
   move_cost: Price,
   actors: List<Actor> = [],
