@@ -111,6 +111,11 @@ pub fn Film.time_to_move(self, from: SceneId, to: SceneId) -> Minutes {
   if @is_move(from, to) { @move_time } else { 0 }
 }
 
+// The least time between one scene and the next. A move overnight is made within the crew's rest.
+pub fn Film.least_gap(self, from: SceneId, to: SceneId, is_overnight: Bool) -> Minutes {
+  max(@time_to_move(from, to), if is_overnight { @crew_rest } else { 0 })
+}
+
 // Whether the cost could be counted even if everyone were paid for every day, with a move for every
 // scene.
 pub fn Film.is_cost_in_range(self) -> Bool {

@@ -20,7 +20,8 @@ fn Closer.delayed(self, take shots: List<Shot>, wrap: Int) -> List<Shot> {
     scene = @film.scenes[shot.scene]
     var end = moment(shot.day, 0) + wrap
     if following is some(next) {
-      end = min(end, moment(next.day, next.start) - @film.time_to_move(shot.scene, next.scene))
+      gap = @film.least_gap(shot.scene, next.scene, is_overnight: shot.day < next.day)
+      end = min(end, moment(next.day, next.start) - gap)
     }
 
     for actor in scene.cast {

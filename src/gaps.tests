@@ -16,11 +16,23 @@ test "a day's scenes close up toward its night scene, but stay in their light" {
 }
 
 test "a gap stays open if closing it would cut into someone's rest" {
-  expect close(haircut(), [
+  expect close(Film { ..haircut(), crew_rest: 0 }, [
     shot(2, 1, "14:00-15:00"),
     shot(3, 1, "22:00-01:00"),
     shot(4, 2, "06:00-07:00"),
   ])[0] == shot(2, 1, "17:00-18:00")
+}
+
+test "a day is made shorter by a later wrap only if the crew can still rest" {
+  // Day 1 has two night scenes, on either side of the daylight. No scene has a cast.
+  var film = Film { ..haircut(), longest_day: 24 * 60, changes: [] }
+  film.scenes[2].length = 60
+  film.scenes[0].light = :night
+  for edit scene in film.scenes { scene.cast.clear() }
+  packed = [shot(3, 1, "06:00-07:00"), shot(1, 1, "18:00-20:00"), shot(4, 2, "10:00-11:00")]
+  expect close(film, packed)[..2] == [shot(3, 1, "18:00-19:00"), shot(1, 1, "20:00-22:00")]
+  film.crew_rest += 1
+  expect close(film, packed)[..2] == packed[..2]
 }
 
 test "closing gaps keeps the rules and the days, and no call gets earlier" (seed: u32, scenes: u8) {

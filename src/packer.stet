@@ -81,7 +81,8 @@ fn Packer.earliest_shot(self, id: SceneId, position: Size, call: Int) -> Shot? {
   var ready = moment(@day, 0) + call
   if position > 0 {
     previous = @shots[position - 1]
-    ready = max(ready, moment(previous.day, previous.end) + @film.time_to_move(previous.scene, id))
+    gap = @film.least_gap(previous.scene, id, is_overnight: previous.day < @day)
+    ready = max(ready, moment(previous.day, previous.end) + gap)
   }
 
   for actor in scene.cast { ready = max(ready, @rested_at[actor]) }

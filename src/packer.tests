@@ -1,4 +1,5 @@
 import ./arbitrary { any_film }
+import ./clock
 import ./samples { awkward, haircut, shot }
 import ./schedule { approve }
 
@@ -21,6 +22,7 @@ test "a scene that doesn't fit leaves the day as it was" {
 
 test "after a night shoot, an actor's call waits for the rest to end" {
   var film = haircut()
+  film.crew_rest = 0
   film.changes.clear()
   var packer = Packer.new(film)
   expect packer.add(SceneId(2))
@@ -28,6 +30,28 @@ test "after a night shoot, an actor's call waits for the rest to end" {
   expect packer.add(SceneId(3)) and packer.add(SceneId(0))
   expect packer.shots
     == [shot(3, 1, "18:00-21:00"), shot(4, 2, "06:00-07:00"), shot(1, 2, "09:00-11:00")]
+}
+
+// The call for Jon's scene at the pier on a later day, after Mara's night at the flat, which wraps
+// at 21:00 on day 1.
+fn call_after_night(take film: Film, day: Day) -> Text {
+  film.changes.clear()
+  var packer = Packer.new(film)
+  expect packer.add(SceneId(2))
+  for next in 2..=day { packer.start_day(next) }
+  expect packer.add(SceneId(3))
+  clock.time_text(packer.shots[1].start)
+}
+
+test "the call waits for the crew's rest, though the cast differs" {
+  expect call_after_night(haircut(), 2) == "09:00"
+  expect call_after_night(Film { ..haircut(), crew_rest: 24 * 60 }, 2) == "21:00"
+  expect call_after_night(Film { ..haircut(), crew_rest: 24 * 60 }, 4) == "06:00"
+}
+
+test "a move overnight is made within the crew's rest, but still takes its time" {
+  expect call_after_night(Film { ..haircut(), move_time: 11 * 60 }, 2) == "09:00"
+  expect call_after_night(Film { ..haircut(), move_time: 13 * 60 }, 2) == "10:00"
 }
 
 test "a night scene that's listed first doesn't use up the first draft's day" {

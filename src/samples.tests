@@ -57,7 +57,7 @@ fn one_of(edit rng: Rng, choices: [Str]) -> Text { Text(choices[rng.below(choice
 // A film in which the rules often get in each other's way, with hours around the clock.
 pub fn awkward_text(seed: Int, scenes: Int, days: Day) -> Text {
   var rng = random.new(seed)
-  var text = """
+  var settings = """
     film Awkward
     days: {days}
     off: {if rng.chance(0.2) { "{rng.between(1, days)}" } else { "" }}
@@ -69,6 +69,7 @@ pub fn awkward_text(seed: Int, scenes: Int, days: Day) -> Text {
     move cost: {one_of(edit rng, ["0", "40", "300"])}
 
     """
+  var text = ""
   for name in ["A", "B", "C"] {
     text.add("actor {name}\nrate: {one_of(edit rng, ["0", "62.50", "100", "250"])}\n")
     text.add("place {name}\n")
@@ -91,7 +92,10 @@ pub fn awkward_text(seed: Int, scenes: Int, days: Day) -> Text {
     if not key.is_empty() { text.add("{key}: fire\n") }
   }
 
-  text
+  // The crew's rest hides the actors' unless it's shorter, so often there's none.
+  crew_rest = one_of(edit rng, ["0m", "0m", "8h", "14h", ""])
+  if not crew_rest.is_empty() { settings.add("crew rest: {crew_rest}\n") }
+  settings + text
 }
 
 pub fn awkward(seed: Int, scenes: Int, days: Day) -> Film {

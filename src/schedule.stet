@@ -12,6 +12,7 @@ pub type Schedule { pub readonly film: Film, pub readonly shots: List<Shot> }
   claim in_order(@film, @shots)
   claim changes_respected(@film, @shots)
   claim actors_rested(@film, @shots)
+  claim crew_rested(@film, @shots)
   claim days_short_enough(@film, @shots)
 
 // The minutes from the end of one shot to the start of another.
@@ -110,6 +111,15 @@ spec fn actors_rested(film: Film, shots: [Shot]) -> Bool {
   }
 }
 
+// The crew is at every shot, even one with no cast.
+spec fn crew_rested(film: Film, shots: [Shot]) -> Bool {
+  every first in shots {
+    every second in shots {
+      if first.day < second.day { time_between(first, second) >= film.crew_rest }
+    }
+  }
+}
+
 spec fn days_short_enough(film: Film, shots: [Shot]) -> Bool {
   every first in shots {
     every last in shots {
@@ -124,10 +134,11 @@ spec fn keeps_rules(film: Film, shots: [Shot]) -> Bool {
     and in_order(film, shots)
     and changes_respected(film, shots)
     and actors_rested(film, shots)
+    and crew_rested(film, shots)
     and days_short_enough(film, shots)
 }
 
-// The rules above go by a shot's place in the list. These two go by the clock, as the crew does.
+// The rules above go by a shot's place in the list. These three go by the clock, as the crew does.
 pub proof fn nobody_is_needed_twice_at_once(schedule: Schedule, one: Shot, other: Shot) {
   require schedule.shots.has(one), schedule.shots.has(other), one != other
   claim time_between(one, other) >= 0 or time_between(other, one) >= 0
@@ -146,7 +157,18 @@ pub proof fn nothing_is_spoiled_while_needed(schedule: Schedule, change: Change,
   }
 }
 
-pub type BrokenRule = impossible_time | repeated | overlap | change | rest | long_day
+// Once a day has wrapped, nothing at all is shot until the crew has rested, whichever day it's for.
+pub proof fn nothing_is_shot_in_the_crews_night(schedule: Schedule, last: Shot, minute: Int) {
+  require schedule.shots.has(last)
+  require every shot in schedule.shots {
+    if shot.day == last.day { shot.end <= last.end }
+  }
+
+  require 0 <= minute - (24 * 60 * last.day + last.end) < schedule.film.crew_rest
+  claim every shot in schedule.shots { not (shot.start <= minute - 24 * 60 * shot.day < shot.end) }
+}
+
+pub type BrokenRule = impossible_time | repeated | overlap | change | rest | crew_rest | long_day
 
 pub fn approve(take film: Film, take shots: List<Shot>) -> Schedule {
   // A refusal leaves the user with no plan, so one that keeps the rules always gets through.
@@ -160,6 +182,7 @@ pub fn approve(take film: Film, take shots: List<Shot>) -> Schedule {
   if has_overlap(film, shots) { fail BrokenRule.overlap }
   if breaks_change(film, shots) { fail BrokenRule.change }
   if cuts_rest(film, shots) { fail BrokenRule.rest }
+  if cuts_crew_rest(film, shots) { fail BrokenRule.crew_rest }
   if has_long_day(film, shots) { fail BrokenRule.long_day }
   Schedule { film, shots }
 }
@@ -238,6 +261,14 @@ fn cuts_rest(film: Film, shots: [Shot]) -> Bool {
   }
 
   false
+}
+
+fn cuts_crew_rest(film: Film, shots: [Shot]) -> Bool {
+  claim result == not crew_rested(film, shots)
+
+  shots.any(
+    first => shots.any(second => first.day < second.day and gap(first, second) < film.crew_rest)
+  )
 }
 
 fn has_long_day(film: Film, shots: [Shot]) -> Bool {

@@ -1,7 +1,9 @@
+import ./clock
 import ./samples { haircut, shot }
 
-fn broken_rule(shots: [Shot]) -> BrokenRule? {
-  film = haircut()
+// With no rest for the crew, the actors' own rest shows.
+fn broken_rule(shots: [Shot], crew_rest: clock.Minutes = 0) -> BrokenRule? {
+  film = Film { ..haircut(), crew_rest }
   _ = approve(film, copy shots) catch rule { return rule }
   none
 }
@@ -53,6 +55,13 @@ test "rest runs from an actor's own wrap, even past midnight" {
   late = [shot(1, 1, "16:00-18:00"), shot(2, 1, "23:30-00:30")]
   expect broken_rule(late[..] + [shot(4, 2, "12:30-13:30")]) is none
   expect broken_rule(late[..] + [shot(4, 2, "12:29-13:29")]) == :rest
+}
+
+test "the crew's rest runs from the day's wrap, whoever is in the scenes" {
+  night = [shot(1, 1, "16:00-18:00"), shot(2, 1, "19:00-20:00"), shot(3, 1, "23:00-02:00")]
+  expect broken_rule(night[..] + [shot(4, 2, "14:00-15:00")], crew_rest: 12 * 60) is none
+  expect broken_rule(night[..] + [shot(4, 2, "13:59-14:59")], crew_rest: 12 * 60) == :crew_rest
+  expect broken_rule(night[..] + [shot(4, 2, "07:59-08:59")], crew_rest: 5 * 60) == :rest
 }
 
 expect broken_rule([shot(1, 1, "07:00-09:00"), shot(4, 1, "18:00-19:00")]) is none
