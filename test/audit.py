@@ -43,7 +43,7 @@ def usual_film(seed, days, scene_count):
     return Record(
         days=days, off=[4], hours=(6 * 60, 26 * 60), daylight=(7 * 60, 18 * 60),
         longest_day=11 * 60, rest=12 * 60, move_time=45, move_cost=Decimal(70),
-        rates=rates, places=places, scenes=scenes,
+        rates=rates, places=places, scenes=scenes, crew_rest=None,
     )
 
 
@@ -80,6 +80,8 @@ def varied_film(seed):
         longest_day=rng.randint(5 * 60, DAY), rest=rng.randint(8 * 60, DAY),
         move_time=rng.randint(0, 120), move_cost=Decimal(rng.choice(["0", "12.34", "500"])),
         rates=rates, places=places, scenes=scenes,
+        # The crew's rest hides the actors' unless it's shorter, so often there's none.
+        crew_rest=rng.choice([0, None, rng.randint(0, DAY)]),
     )
 
 
@@ -93,6 +95,7 @@ def file_text(film):
     text = f"film Audit\ndays: {film.days}\noff: {listed(film.off)}\nhours: {hours(film.hours)}\n"
     text += f"daylight: {hours(film.daylight)}\nlongest day: {film.longest_day}m\nrest: {film.rest}m\n"
     text += f"move time: {film.move_time}m\nmove cost: {film.move_cost}\n"
+    text += "" if film.crew_rest is None else f"crew rest: {film.crew_rest}m\n"
     text += "".join(f"actor {name}\nrate: {rate}\n" for name, rate in film.rates.items())
     for name, place in film.places.items():
         text += f"place {name}\nhours: {hours(place.hours)}\n"
@@ -124,7 +127,7 @@ def is_lent(film, place, day, start, end):
 
 
 def audit_day(film, day, sheet):
-    """Returns the day's scenes in order, and each actor's call and wrap."""
+    """Returns the day's scenes in order, the crew's call and wrap, and each actor's."""
     rows = re.findall(rf"^  ({TIME})-({TIME}) +(\d+) ", sheet, re.M)
     calls, previous = {}, None
     for start, end, label in rows:
@@ -144,7 +147,9 @@ def audit_day(film, day, sheet):
 
     printed = re.findall(rf"^  (Actor\d) +({TIME}) +({TIME})", sheet, re.M)
     assert {actor: (minutes(call), minutes(wrap)) for actor, call, wrap in printed} == calls
-    return [label for _, _, label in rows], calls
+    crew = [tuple(map(minutes, times)) for times in re.findall(rf"Call ({TIME}), wrap ({TIME})", sheet)]
+    assert crew == ([(minutes(rows[0][0]), minutes(rows[-1][1]))] if rows else [])
+    return [label for _, _, label in rows], crew, calls
 
 
 def audit_changes(film, order):
@@ -179,9 +184,13 @@ def audit(film):
     assert run.stderr == "", run.stderr
     sheets, ending = run.stdout.split("WHO WORKS, WHO WAITS")
     order, worked, rested_at = [], {actor: [] for actor in film.rates}, {}
+    crew_rest, crew_rested_at = film.rest if film.crew_rest is None else film.crew_rest, 0
     for day, sheet in enumerate(sheets.split("\nDAY ")[1:], 1):
-        labels, calls = audit_day(film, day, sheet)
+        labels, crew, calls = audit_day(film, day, sheet)
         order += labels
+        for call, wrap in crew:
+            assert day * DAY + call >= crew_rested_at
+            crew_rested_at = day * DAY + wrap + crew_rest
         for actor, (call, wrap) in calls.items():
             assert day * DAY + call >= rested_at.get(actor, 0)
             rested_at[actor] = day * DAY + wrap + film.rest
