@@ -52,7 +52,8 @@ with `#` is a comment. A line in **bold** is required.
 | | hours | earliest call to latest wrap; `14:00-02:00` runs past midnight | 07:00-23:00 |
 | | longest day | from a day's first call to its wrap | 12h |
 | | rest | from an actor's wrap to their next day's call | 12h |
-| | move time | how long a change of place takes | 1h |
+| | crew rest | from a day's wrap to the next call, whoever is in the scenes; `0m` for none | same as `rest` |
+| | move time | how long a change of place takes; overnight, it's made within the rest | 1h |
 | `actor` | **rate** | the pay for a day, such as `87.50` or `0` | |
 | `place` | days | the days that it's lent, such as `1-3, 7` | all |
 | | hours | the hours that it's lent; `18:00-09:00` lasts into the morning after each day | all |
@@ -75,7 +76,7 @@ rule can't catch every slip: `11:00-10:00` still means 23 hours.
 - no scene is shot twice;
 - a change is shot only after every scene that needs the thing intact, and a scene that needs it
   changed only after the change;
-- every actor has the full rest between days;
+- the crew has its full rest between days, and every actor has theirs;
 - each scene has its full length, in its light, in working hours and while its place is lent;
 - scenes don't overlap, there's time for each move, and no day is too long.
 
@@ -89,6 +90,7 @@ would stop with an error and print no plan.
 **Proved** of any plan that passes:
 - By the clock, no two scenes overlap, and every scene that needs something intact has wrapped when
   the scene that changes it starts.
+- Once a day has wrapped, nothing is shot until the crew's rest is over.
 - The scenes that don't fit are exactly those that aren't shot, each once.
 - An actor's paid days are exactly those from their first to their last, and each is rightly counted
   as working or waiting. Their pay is those days times their rate, and nothing if they have no scene.
