@@ -5,15 +5,20 @@ None.
 
 ## Rules that must always hold
 1. Every scene is shot exactly once, or I'm told that it doesn't fit.
-2. Nothing is changed for good until every scene that needs it intact has been shot, and no scene
-   that needs it changed is shot too early.
+2. No change is planned until every scene that needs the thing intact has been shot, and no scene
+   that needs it changed is shot too early. No scene is planned that needs intact something that's
+   already changed.
 3. The crew gets its full rest between one day's wrap and the next call, whoever is in the scenes,
-   and every actor gets theirs, however short the crew's is.
-4. An actor is paid for each day from their first to their last, and for no other.
-5. A day scene is shot wholly in daylight, and a night scene wholly in the dark.
-6. Each day can really be shot: one scene at a time, with time to move, within the working hours,
-   and only while we have the place.
+   and every actor gets theirs, however short the crew's is. That holds for every new scene, counting
+   from the recorded times too.
+4. An actor is paid for each day from their first to their last, recorded or planned, and for no
+   other.
+5. A day scene is planned wholly in daylight, and a night scene wholly in the dark.
+6. Each day that's planned can really be shot: one scene at a time, with time to move, within the
+   working hours, and only while we have the place.
 7. A range of times that may be by the twelve-hour clock, such as `9:00-5:00`, never yields a plan.
+8. What's been shot stays as I recorded it. It's never moved or shot again, and nothing new lands on
+   a day that's over.
 
 ## Other rules
 - Both rests go by the clock, also after a wrap past midnight, and exactly that long is enough. They
@@ -46,3 +51,18 @@ None.
 - Prices are in whole cents, up to 1,000,000,000, with no currency, and `1.500` is one and a half.
   Lengths are whole minutes, up to 24h. A file is refused if its cost could pass what can be counted,
   about 92,000 trillion.
+- The record is fact, whatever rules on length, light, hours, loans, days off, the longest day, move
+  time or rest it broke. Pay, moves and the ranking of plans cover the whole shoot, with the record.
+- The first new scene needs time to move from the last recorded scene's place, and from no earlier one.
+- A `shot` line is refused, with its number, if its day isn't from 1 to `done`, if its end isn't after
+  its start, if it overlaps another or starts before an earlier day's wrap (touching is fine), or if
+  its scene was shot after a change in its `before` line or not after one in its `after` line. Of two
+  lines that clash, the one with the later day, or else the later start, is named.
+- A recorded time past midnight needs its `+1`, so `23:00-01:00` is refused. As on a call sheet, none
+  is later than `00:00+2`. A `+1` doesn't excuse a twelve-hour range, such as `9:00-1:00+1`.
+- An unshot scene that needs intact something already changed is listed as too late, ahead of any
+  other reason. Of several such changes, the first that the file makes is named.
+- A scene that, even alone, fits only days that are over is listed as that, ahead of "held back" and
+  "needs". One that only the rest or the move after the record keeps out is listed as having no room.
+- A day that's over gets one line: its scenes in the order shot, even on a day off, or else "day off"
+  or "nothing shot". Everywhere else, recorded scenes count as fitted.
