@@ -1,9 +1,9 @@
 // The sheet for each day: what's shot when, and when each actor is needed.
 import time
 import ./clock { range_text, time_text }
-import ./film { ActorId, Calendar, Day, Film, Scene }
+import ./film { ActorId, Calendar, Day, Film, Scene, Shot }
 import ./layout
-import ./schedule { Schedule, Shot }
+import ./schedule { Schedule }
 
 const weekdays = ["Mon", "Tue", "Wed", "Thu", "Fri", "Sat", "Sun"]
 

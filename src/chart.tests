@@ -1,5 +1,6 @@
+import ./film { Shot }
 import ./samples { haircut, shot }
-import ./schedule { Shot, approve }
+import ./schedule { approve }
 
 test "the chart shows each actor's days and pay" {
   var film = haircut()

@@ -40,6 +40,9 @@ pub data Change {
   after: List<SceneId> = [],   // the scenes that need it to have happened
 }
 
+// When one scene is shot.
+pub data Shot { scene: SceneId, day: Day, start: Time, end: Time }
+
 pub data Calendar {
   days: Day,
   days_off: List<Day>,

@@ -1,9 +1,8 @@
 // The packer starts each scene as early as it can, which may leave everyone waiting for nightfall.
 // This moves each day's scenes later, to make the day as short as the rules allow.
-import ./film { ActorId, Film, SceneId }
+import ./film { ActorId, Film, SceneId, Shot }
 import ./openings { Openings }
 import ./packer { moment }
-import ./schedule { Shot }
 
 // Goes through the days from last to first, and keeps what the later days need.
 type Closer {

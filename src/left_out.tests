@@ -1,8 +1,9 @@
 import ./arbitrary { any_film }
 import ./breakdown
+import ./film { Shot }
 import ./packer
 import ./samples { haircut_text }
-import ./schedule { Shot, approve }
+import ./schedule { approve }
 
 // The list for the sample film, with one piece of its text replaced.
 fn list_with(piece: Str, replacement: Str) -> Text {

@@ -1,5 +1,6 @@
 import ./arbitrary { any_film }
-import ./schedule { Shot, approve }
+import ./film { Shot }
+import ./schedule { approve }
 
 // Whether the rules allow the film's only scene to start then.
 fn is_allowed(film: Film, day: Day, start: Time) -> Bool {

@@ -1,8 +1,7 @@
 // A wish for which scenes to shoot on which day, and the small changes that the search tries on it.
 // An order may break any rule, since the packer passes over the scenes that it can't place.
 import random { Rng }
-import ./film { Film, SceneId }
-import ./schedule { Shot }
+import ./film { Film, SceneId, Shot }
 
 // There's a list for each shooting day, and each scene is in one of them.
 pub type Order { pub readonly days: List<List<SceneId>>, scene_count: Size }

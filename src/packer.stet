@@ -1,9 +1,8 @@
 // Packs scenes into days in the order that it's offered them, each as early as the rules allow.
 import ./clock { Time, minutes_per_day }
-import ./film { ActorId, Day, Film, SceneId }
+import ./film { ActorId, Day, Film, SceneId, Shot }
 import ./openings { Openings }
 import ./order { Order }
-import ./schedule { Shot }
 
 pub type Packer {
   film: read Film,

@@ -2,8 +2,7 @@
 import random { Rng }
 import ./breakdown
 import ./clock
-import ./film { Day, Film, SceneId }
-import ./schedule { Shot }
+import ./film { Day, Film, SceneId, Shot }
 
 pub const haircut_text = """
   film The Haircut

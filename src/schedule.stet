@@ -1,10 +1,7 @@
 // The rules of a shoot. Only `approve` can make a Schedule, and only a Schedule can be printed, so
 // no mistake in the search can reach a call sheet.
-import ./clock { Time, minutes_per_day }
-import ./film { ActorId, Calendar, Change, Day, Film, Place, SceneId }
-
-// When one scene is shot.
-pub data Shot { scene: SceneId, day: Day, start: Time, end: Time }
+import ./clock { minutes_per_day }
+import ./film { ActorId, Calendar, Change, Day, Film, Place, SceneId, Shot }
 
 pub type Schedule { pub readonly film: Film, pub readonly shots: List<Shot> }
   claim all_possible(@film, @shots)

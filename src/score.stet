@@ -1,6 +1,5 @@
 // What makes one plan better than another.
-import ./film { ActorId, Film }
-import ./schedule { Shot }
+import ./film { ActorId, Film, Shot }
 
 // The most important field is first, and less is better.
 pub data Score {

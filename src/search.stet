@@ -1,10 +1,9 @@
 // Looks for the best order, by simulated annealing: it keeps any change that helps, and also some
 // that hurt, fewer and fewer as it cools. It first makes room for scenes, and then cuts the cost.
 import random { Rng }
-import ./film { Film }
+import ./film { Film, Shot }
 import ./order { Order }
 import ./packer { Packer, first_draft }
-import ./schedule { Shot }
 import ./score { Score }
 
 // How many searches run side by side. It doesn't depend on the machine, so the plan doesn't either.
