@@ -7,7 +7,7 @@ import unicode
 pub data Mistake { line: Int, message: Text }
 
 pub table Kind | keys: Str {
-  film         | "days, off, start, hours, daylight, longest day, rest, crew rest, move time, move cost"
+  film         | "days, done, off, start, hours, daylight, longest day, rest, crew rest, move time, move cost"
   actor        | "rate"
   place        | "days, hours"
   scene        | "place, cast, length, light, before, makes, after"

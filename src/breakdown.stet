@@ -33,6 +33,7 @@ fn read_calendar(block: Block) -> Calendar {
   days = values.day_count(block.required("days"))
   Calendar {
     days,
+    done: block.optional("done").map(field => values.days_done(field, days)) else 0,
     days_off: block.optional("off").map(field => values.days(field, days)) else [],
     first_date: block.optional("start").map(field => values.first_date(field, days)),
     hours: block.optional("hours").map(values.window) else usual_hours,

@@ -139,6 +139,18 @@ test "days have to be within the shoot" {
   expect mistake_in("off: {days}").starts_with("5: off: expected days from 1 to 9")
 }
 
+test "from none to all of the days may be done" {
+  expect read_film(settings).calendar.done == 0
+  done = each(0, 1, 9)
+  expect read_film(settings + "done: {done}").calendar.done == done
+}
+
+test "no other number of days is done" {
+  done = each("10", "-1", "1.5", "1-3", "", "all", "99999999999999999999")
+  expect mistake_in("done: {done}")
+    == "5: done: expected a number from 0 to 9, but found \"{done}\""
+}
+
 // A place, and then a scene for each item, which holds that scene's lines about changes.
 fn scenes_with(lines: [Str]) -> Text {
   var text = "place Pier\n"

@@ -75,6 +75,7 @@ fn call_sheet(schedule: Schedule, day: Day) -> Text {
   title = heading(film.calendar, day)
   if not film.calendar.is_shooting_day(day) { return "{title}: day off\n" }
   shots = schedule.shots.filter(shot => shot.day == day)
+  if film.calendar.is_over(day) { return "{title}: nothing shot\n" }
   first = shots.first() else return "{title}: nothing to shoot\n"
 
   var text =

@@ -43,3 +43,20 @@ test "each day has a sheet, with its moves, calls and one-way changes" {
 }
 
 expect heading(Calendar { ..haircut().calendar, first_date: none }, 2) == "DAY 2"
+
+test "a day that's over with no scenes says so, unless it was a day off" {
+  var film = haircut()
+  film.calendar.done = 4
+  expect all_days(approve(film, [])) == """
+    DAY 1, Mon 1 Mar 2027: nothing shot
+
+    DAY 2, Tue 2 Mar 2027: nothing shot
+
+    DAY 3, Wed 3 Mar 2027: day off
+
+    DAY 4, Thu 4 Mar 2027: nothing shot
+
+    DAY 5, Fri 5 Mar 2027: nothing to shoot
+
+    """
+}

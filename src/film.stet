@@ -8,6 +8,7 @@ pub const max_days = 999
 pub const max_price = 1_000_000_000
 
 pub type Day = Int where 1 <= it <= max_days
+pub type DaysDone = Int where 0 <= it <= max_days
 pub type Money = Decimal(2)
 pub type Price = Money where 0 <= it <= max_price
 pub type Length = Minutes where it > 0
@@ -45,6 +46,7 @@ pub data Shot { scene: SceneId, day: Day, start: Time, end: Time }
 
 pub data Calendar {
   days: Day,
+  done: DaysDone = 0,  // how many of them are over
   days_off: List<Day>,
   first_date: time.Date?,
   hours: Window,  // from the earliest call to the latest wrap
@@ -74,6 +76,11 @@ pub fn Calendar.is_shooting_day(self, day: Day) -> Bool { day <= @days and not @
 pub fn Calendar.shooting_days(self) -> List<Day> {
   List.filled_by(@days, index => Day(index + 1)).filter(day => @is_shooting_day(day))
 }
+
+pub fn Calendar.is_over(self, day: Day) -> Bool { day <= @done }
+
+// The shooting days that can still be planned.
+pub fn Calendar.days_left(self) -> List<Day> { @shooting_days().filter(day => not @is_over(day)) }
 
 // The part of each day that has the light which a scene needs.
 pub fn Calendar.hours_of(self, light: Light) -> Window {

@@ -25,8 +25,10 @@ fn own_obstacle(film: Film, scene: Scene) -> Text? {
   length = length_text(scene.length)
   if scene.length > film.longest_day {
     "takes {length}, and the longest day is {length_text(film.longest_day)}"
-  } else if openings.has_any_day() {
+  } else if openings.has_day_after(film.calendar.done) {
     none
+  } else if openings.has_any_day() {
+    "the days when it could be shot are over"
   } else if not film.calendar.shooting_days().any(day => place.is_lent_on(day)) {
     "{place.name} isn't lent on any shooting day"
   } else if not openings.has_any_time() {

@@ -31,6 +31,18 @@ test "each obstacle is named" {
     == "NOT FITTING\n  3 Short hair  no room was found for its 3h\n"
 }
 
+test "a scene's days may be over, which is said ahead of what it waits for" {
+  expect list_with("off: 3", "done: 4") == """
+    NOT FITTING
+      1 Long hair   the days when it could be shot are over
+      2 Scissors    held back, since "haircut" has to wait for 1
+      3 Short hair  needs "haircut" from 2, which doesn't fit
+      4 Jon alone   the days when it could be shot are over
+
+    """
+  expect list_with("off: 3", "done: 5").count("the days when it could be shot are over") == 4
+}
+
 test "a place's night may end on a morning when nothing is shot" {
   var film = samples.haircut()
   film.calendar.hours = clock.Window { from: 6 * 60, length: 10 * 60 }
@@ -63,6 +75,18 @@ fn fits_alone(film: Film, scene: Scene) -> Bool {
 test "a scene is called impossible only if it is" (seed: u32) {
   film = any_film(seed, 1, 2)
   expect (own_obstacle(film, film.scenes[0]) is none) == fits_alone(film, film.scenes[0])
+}
+
+test "a scene's days are called over only if they are, and no other reason changes" (seed: u32) {
+  fresh = any_film(seed, 1, 2)
+  var film = copy fresh
+  film.calendar.done = each(1, 2)
+  scene = film.scenes[0]
+  if fits_alone(fresh, scene) and not fits_alone(film, scene) {
+    expect own_obstacle(film, scene) == "the days when it could be shot are over"
+  } else {
+    expect own_obstacle(film, scene) == own_obstacle(fresh, scene)
+  }
 }
 
 test "a scene is called held back only if it waits for one that doesn't fit" (seed: u32) {

@@ -1,6 +1,6 @@
 // When each scene could be shot if it had the shoot to itself.
 import ./clock { Time }
-import ./film { Day, Film, Scene, SceneId }
+import ./film { Day, DaysDone, Film, Scene, SceneId }
 
 // An unbroken run of minutes, in any of which a scene can start, and the days that it's open on.
 // The place doesn't close during a run, so all of it falls under one day's loan.
@@ -55,6 +55,10 @@ pub fn Openings.latest(self, day: Day, until: Int) -> Time? {
   min(until, run.last)
 }
 
-pub fn Openings.has_any_day(self) -> Bool { @starts.any(run => run.is_open_on.has(true)) }
+pub fn Openings.has_any_day(self) -> Bool { @has_day_after(0) }
+
+pub fn Openings.has_day_after(self, done: DaysDone) -> Bool {
+  @starts.any(run => run.is_open_on[done..].has(true))
+}
 
 pub fn Openings.has_any_time(self) -> Bool { not @starts.is_empty() }

@@ -3,7 +3,7 @@
 import random { Rng }
 import ./film { Film, SceneId, Shot }
 
-// There's a list for each shooting day, and each scene is in one of them.
+// There's a list for each shooting day that's left, and each scene is in one of them.
 pub type Order { pub readonly days: List<List<SceneId>>, scene_count: Size }
 
 // Some scenes that are next to each other in one day.
@@ -11,7 +11,7 @@ data Run { day: Size, from: Size, to: Size }
 
 // The order of some shots. The scenes that they leave out are dealt out to the ends of the days.
 pub fn Order.of(film: Film, shots: [Shot]) -> Order {
-  var days = film.calendar.shooting_days().map(day => {
+  var days = film.calendar.days_left().map(day => {
     shots.filter(shot => shot.day == day).map(shot => shot.scene)
   })
 

@@ -6,7 +6,7 @@ import ./schedule { approve }
 
 test "however an order is varied, it has each scene once and packs within the rules" (seed: u32) {
   film = each(awkward(seed, 12, 4), any_film(seed, 12, 4))
-  if film.calendar.shooting_days().is_empty() { return }  // The search makes no order then.
+  if film.calendar.days_left().is_empty() { return }  // The search makes no order then.
   var order = Order.of(film, first_draft(film)), rng = random.new(seed), packer = Packer.new(film)
   for _ in 0..30 {
     order.vary(film, edit rng)

@@ -6,7 +6,7 @@ import ./order { Order }
 
 pub type Packer {
   film: read Film,
-  shooting_days: List<Day>,
+  days_left: List<Day>,
   openings: SideTable<SceneId, Openings>,
   prerequisites: SideTable<SceneId, List<SceneId>>,
   is_shot: SideTable<SceneId, Bool>,
@@ -22,7 +22,7 @@ pub fn moment(day: Day, time: Time) -> Int { day * minutes_per_day + time }
 pub fn Packer.new(film: Film) -> Packer {
   Packer {
     film,
-    shooting_days: film.calendar.shooting_days(),
+    days_left: film.calendar.days_left(),
     openings: openings.of_scenes(film),
     prerequisites: film.prerequisites(),
     is_shot: SideTable<SceneId, Bool>.filled(film.scenes, false),
@@ -38,7 +38,7 @@ pub fn Packer.pack(edit self, order: Order) {
   @first_today = 0
   for at, scenes in order.days {
     if scenes.is_empty() { continue }
-    @start_day(@shooting_days[at])
+    @start_day(@days_left[at])
     for scene in scenes { _ = @add(scene) }
   }
 }
@@ -134,7 +134,7 @@ pub fn first_draft(film: Film) -> List<Shot> {
   // A night scene that went in first would use up the day.
   by_day = all.filter(id => film.scenes[id].light != :night)
   var packer = Packer.new(film)
-  for day in film.calendar.shooting_days() {
+  for day in film.calendar.days_left() {
     packer.start_day(day)
     packer.add_all_that_fit(by_day)
     packer.add_all_that_fit(all)

@@ -47,7 +47,7 @@ spec fn is_possible(film: Film, shot: Shot) -> Bool {
   place = film.places.get(Int(scene.place)) else return false
   calendar = film.calendar
   shot.end == shot.start + scene.length
-    and shot.day <= calendar.days
+    and calendar.done < shot.day <= calendar.days
     and not calendar.days_off.has(shot.day)
     and is_within_loan(calendar, place, shot)
     and calendar.hours.from <= shot.start
@@ -196,6 +196,7 @@ fn can_be_shot(film: Film, shot: Shot) -> Bool {
   calendar = film.calendar
   shot.end - shot.start == scene.length
     and calendar.is_shooting_day(shot.day)
+    and not calendar.is_over(shot.day)
     and place.is_lent_on(shot.day + calendar.loan_offset(place.hours, shot.start))
     and calendar.hours.from <= shot.start
     and shot.end <= calendar.hours.end()

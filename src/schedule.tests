@@ -66,3 +66,10 @@ test "the crew's rest runs from the day's wrap, whoever is in the scenes" {
 
 expect broken_rule([shot(1, 1, "07:00-09:00"), shot(4, 1, "18:00-19:00")]) is none
 expect broken_rule([shot(1, 1, "07:00-09:00"), shot(4, 1, "18:01-19:01")]) == :long_day
+
+test "nothing new lands on a day that's over" {
+  var film = haircut()
+  film.calendar.done = 1
+  expect approve(film, [shot(4, 1, "09:00-10:00")]) fails :impossible_time
+  expect approve(film, [shot(4, 2, "09:00-10:00")]) succeeds
+}

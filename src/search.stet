@@ -139,7 +139,7 @@ fn work_per_step(film: Film) -> Int {
 
   // Each scene that's offered to a full day makes the packer time that day again. However many days
   // there are, short scenes crowd into a few, since that saves pay.
-  even_share = scenes / max(film.calendar.shooting_days().size, 1)
+  even_share = scenes / max(film.calendar.days_left().size, 1)
   crowds = film.scenes.sum(scene => (film.longest_day / scene.length).clamp(even_share, scenes))
   retiming = crowds / 5
   film.calendar.days + film.actors.size + 3 * scenes + appearances + waits + retiming
@@ -152,7 +152,7 @@ pub fn usual_steps(film: Film) -> Int {
 
 // The best shots that were found. They're never worse than the first draft.
 pub fn best_shots(film: Film, steps: Int, seed: Int) -> List<Shot> {
-  if film.scenes.is_empty() or film.calendar.shooting_days().is_empty() { return [] }
+  if film.scenes.is_empty() or film.calendar.days_left().is_empty() { return [] }
   draft = first_draft(film)
   start = Found { score: score.of(film, draft), order: Order.of(film, draft) }
 

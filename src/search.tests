@@ -114,6 +114,14 @@ test "with no scenes or no shooting days, nothing is shot" {
   expect best_shots(film, 10, 1).is_empty() and best_shots(awkward(1, 0, 3), 10, 1).is_empty()
 }
 
+test "the plan starts on the first shooting day that isn't over" {
+  var film = haircut()
+  film.calendar.done = 2
+  expect best_shots(film, 100, 1).map(each => Int(each.day)) == [4, 4, 4, 4]
+  film.calendar.done = 5
+  expect best_shots(film, 100, 1).is_empty()
+}
+
 test "a scene that's left out is offered the empty days" {
   film = haircut()
 

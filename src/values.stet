@@ -2,7 +2,7 @@
 import time
 import ./blocks { Field }
 import ./clock { Minutes, Window }
-import ./film { Day, Length, Light, Money, Price, max_days, max_price }
+import ./film { Day, DaysDone, Length, Light, Money, Price, max_days, max_price }
 
 pub fn window(field: Field) -> Window {
   if clock.may_be_twelve_hour(field.value) {
@@ -42,6 +42,11 @@ fn parse_day(text: Str) -> Day? { Day.of(try text.trim().parse_digits(10)) }
 
 pub fn day_count(field: Field) -> Day {
   parse_day(field.value) else fail field.expected("a number from 1 to {max_days}")
+}
+
+pub fn days_done(field: Field, days: Day) -> DaysDone {
+  if field.value.parse_digits(10) is some(done) and done <= days { return done }
+  fail field.expected("a number from 0 to {days}")
 }
 
 fn parse_day_range(text: Str) -> (Day, Day)? {
