@@ -65,6 +65,7 @@ pub data Film {
   places: List<Place> = [],
   scenes: List<Scene> = [],
   changes: List<Change> = [],
+  record: List<Shot> = [],  // what was shot on the days that are over, in the order shot
 }
 
 pub fn Scene.name(self) -> Text {
@@ -108,6 +109,8 @@ pub fn Calendar.loan_offset(self, hours: Window, at: Time) -> Int {
 pub fn Film.scene_ids(self) -> List<SceneId> {
   List.filled_by(@scenes.size, index => SceneId(index))
 }
+
+pub fn Film.was_shot(self, scene: SceneId) -> Bool { @record.any(shot => shot.scene == scene) }
 
 pub fn Film.labels(self, ids: [SceneId]) -> Text {
   ids.map(id => Text(@scenes[id].label)).join(", ")

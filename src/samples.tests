@@ -2,7 +2,7 @@
 import random { Rng }
 import ./breakdown
 import ./clock
-import ./film { Day, Film, SceneId, Shot }
+import ./film { Day, DaysDone, Film, SceneId, Shot }
 
 pub const haircut_text = """
   film The Haircut
@@ -49,6 +49,13 @@ pub fn haircut() -> Film { breakdown.read_film(haircut_text) }
 pub fn shot(number: Int, day: Day, times: Str) -> Shot {
   window = clock.parse_window(times) else panic("a test gives valid times")
   Shot { scene: SceneId(number - 1), day, start: window.from, end: window.end() }
+}
+
+// The sample film, with so many days done and these shots on record.
+pub fn begun(done: DaysDone, record: [Shot]) -> Film {
+  var film = Film { ..haircut(), record: copy record }
+  film.calendar.done = done
+  film
 }
 
 fn one_of(edit rng: Rng, choices: [Str]) -> Text { Text(choices[rng.below(choices.size)]) }

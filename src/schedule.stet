@@ -4,6 +4,7 @@ import ./clock { minutes_per_day }
 import ./film { ActorId, Calendar, Change, Day, Film, Place, SceneId, Shot }
 
 pub type Schedule { pub readonly film: Film, pub readonly shots: List<Shot> }
+  claim record_kept(@film, @shots)
   claim all_possible(@film, @shots)
   claim none_repeated(@shots)
   claim in_order(@film, @shots)
@@ -27,6 +28,19 @@ pub spec fn is_move(film: Film, first: Shot, second: Shot) -> Bool {
     and from.place != to.place
 }
 
+pub spec fn is_new(film: Film, shot: Shot) -> Bool { shot.day > film.calendar.done }
+
+// The shots begin with the record, and it's all that the days which are over have.
+spec fn record_kept(film: Film, shots: [Shot]) -> Bool {
+  film.record.size <= shots.size and every i in 0..shots.size {
+    if i < film.record.size {
+      shots[i] == film.record[i] and not is_new(film, shots[i])
+    } else {
+      is_new(film, shots[i])
+    }
+  }
+}
+
 // By the lender's clock, the whole shot is within hours that open on a day that the place is lent.
 // But the small hours of a night shoot belong to its own day, and so does a place that never
 // closes.
@@ -47,7 +61,7 @@ spec fn is_possible(film: Film, shot: Shot) -> Bool {
   place = film.places.get(Int(scene.place)) else return false
   calendar = film.calendar
   shot.end == shot.start + scene.length
-    and calendar.done < shot.day <= calendar.days
+    and shot.day <= calendar.days
     and not calendar.days_off.has(shot.day)
     and is_within_loan(calendar, place, shot)
     and calendar.hours.from <= shot.start
@@ -59,8 +73,15 @@ spec fn is_possible(film: Film, shot: Shot) -> Bool {
     }
 }
 
+// The record is fact, so it's held only to what has to be true of any shot.
+spec fn could_be_true(film: Film, shot: Shot) -> Bool {
+  Int(shot.scene) < film.scenes.size and shot.day <= film.calendar.days and shot.start < shot.end
+}
+
 spec fn all_possible(film: Film, shots: [Shot]) -> Bool {
-  every shot in shots { is_possible(film, shot) }
+  every shot in shots {
+    if is_new(film, shot) { is_possible(film, shot) } else { could_be_true(film, shot) }
+  }
 }
 
 spec fn none_repeated(shots: [Shot]) -> Bool {
@@ -70,12 +91,13 @@ spec fn none_repeated(shots: [Shot]) -> Bool {
 }
 
 // Each shot ends before any later one in the list starts, with time to move if the place differs.
+// The moves up to the last recorded shot have been made, however little time they had.
 spec fn in_order(film: Film, shots: [Shot]) -> Bool {
   every i in 0..shots.size {
     every j in 0..i {
+      has_to_move = j >= film.record.size - 1 and is_move(film, shots[j], shots[i])
       shots[j].day <= shots[i].day
-        and time_between(shots[j], shots[i])
-          >= if is_move(film, shots[j], shots[i]) { film.move_time } else { 0 }
+        and time_between(shots[j], shots[i]) >= if has_to_move { film.move_time } else { 0 }
     }
   }
 }
@@ -89,10 +111,24 @@ spec fn comes_first(shots: [Shot], first: SceneId, second: SceneId) -> Bool {
   }
 }
 
+// Once `last` has been shot, `scene` isn't.
+spec fn never_follows(shots: [Shot], scene: SceneId, last: SceneId) -> Bool {
+  every i in 0..shots.size {
+    every j in 0..=i { not (shots[j].scene == last and shots[i].scene == scene) }
+  }
+}
+
+// A change waits for each scene that needs the thing intact. One in the record may not have waited,
+// and then it's too late for that scene.
 spec fn changes_respected(film: Film, shots: [Shot]) -> Bool {
   every change in film.changes {
-    (every scene in change.before { comes_first(shots, scene, change.made_by) })
-      and (every scene in change.after { comes_first(shots, change.made_by, scene) })
+    (every scene in change.before {
+      if any shot in film.record { shot.scene == change.made_by } {
+        never_follows(shots, scene, change.made_by)
+      } else {
+        comes_first(shots, scene, change.made_by)
+      }
+    }) and (every scene in change.after { comes_first(shots, change.made_by, scene) })
   }
 }
 
@@ -100,7 +136,8 @@ spec fn actors_rested(film: Film, shots: [Shot]) -> Bool {
   every first in shots {
     every second in shots {
       every actor: ActorId {
-        if first.day < second.day and acts_in(film, actor, first) and acts_in(film, actor, second) {
+        is_in_both = acts_in(film, actor, first) and acts_in(film, actor, second)
+        if first.day < second.day and is_new(film, second) and is_in_both {
           time_between(first, second) >= film.rest
         }
       }
@@ -112,7 +149,9 @@ spec fn actors_rested(film: Film, shots: [Shot]) -> Bool {
 spec fn crew_rested(film: Film, shots: [Shot]) -> Bool {
   every first in shots {
     every second in shots {
-      if first.day < second.day { time_between(first, second) >= film.crew_rest }
+      if first.day < second.day and is_new(film, second) {
+        time_between(first, second) >= film.crew_rest
+      }
     }
   }
 }
@@ -120,13 +159,14 @@ spec fn crew_rested(film: Film, shots: [Shot]) -> Bool {
 spec fn days_short_enough(film: Film, shots: [Shot]) -> Bool {
   every first in shots {
     every last in shots {
-      if first.day == last.day { last.end - first.start <= film.longest_day }
+      if first.day == last.day and is_new(film, last) { last.end - first.start <= film.longest_day }
     }
   }
 }
 
 spec fn keeps_rules(film: Film, shots: [Shot]) -> Bool {
-  all_possible(film, shots)
+  record_kept(film, shots)
+    and all_possible(film, shots)
     and none_repeated(shots)
     and in_order(film, shots)
     and changes_respected(film, shots)
@@ -144,7 +184,10 @@ pub proof fn nobody_is_needed_twice_at_once(schedule: Schedule, one: Shot, other
 pub proof fn nothing_is_spoiled_while_needed(schedule: Schedule, change: Change, spoiling: Shot) {
   require schedule.film.changes.has(change)
   require schedule.shots.has(spoiling), spoiling.scene == change.made_by
-  claim every scene in change.before { schedule.has_scene(scene) }
+  claim if is_new(schedule.film, spoiling) {
+    every scene in change.before { schedule.has_scene(scene) }
+  }
+
   claim every shot in schedule.shots {
     if change.before.has(shot.scene) { time_between(shot, spoiling) >= 0 }
   }
@@ -154,7 +197,7 @@ pub proof fn nothing_is_spoiled_while_needed(schedule: Schedule, change: Change,
   }
 }
 
-// Once a day has wrapped, nothing at all is shot until the crew has rested, whichever day it's for.
+// Once a day has wrapped, nothing new is shot until the crew has rested, whichever day it's for.
 pub proof fn nothing_is_shot_in_the_crews_night(schedule: Schedule, last: Shot, minute: Int) {
   require schedule.shots.has(last)
   require every shot in schedule.shots {
@@ -162,10 +205,20 @@ pub proof fn nothing_is_shot_in_the_crews_night(schedule: Schedule, last: Shot, 
   }
 
   require 0 <= minute - (24 * 60 * last.day + last.end) < schedule.film.crew_rest
-  claim every shot in schedule.shots { not (shot.start <= minute - 24 * 60 * shot.day < shot.end) }
+  claim every shot in schedule.shots {
+    if is_new(schedule.film, shot) { not (shot.start <= minute - 24 * 60 * shot.day < shot.end) }
+  }
 }
 
-pub type BrokenRule = impossible_time | repeated | overlap | change | rest | crew_rest | long_day
+pub type BrokenRule =
+  | record
+  | impossible_time
+  | repeated
+  | overlap
+  | change
+  | rest
+  | crew_rest
+  | long_day
 
 pub fn approve(take film: Film, take shots: List<Shot>) -> Schedule {
   // A refusal leaves the user with no plan, so one that keeps the rules always gets through.
@@ -174,6 +227,7 @@ pub fn approve(take film: Film, take shots: List<Shot>) -> Schedule {
   claim terminates
   claim if succeeds { result.film == old film and result.shots == old shots }
 
+  if alters_record(film, shots) { fail BrokenRule.record }
   if not shots.all(shot => can_be_shot(film, shot)) { fail BrokenRule.impossible_time }
   if has_repeat(shots) { fail BrokenRule.repeated }
   if has_overlap(film, shots) { fail BrokenRule.overlap }
@@ -188,15 +242,25 @@ fn gap(first: Shot, second: Shot) -> Int {
   (second.day * minutes_per_day + second.start) - (first.day * minutes_per_day + first.end)
 }
 
+fn alters_record(film: Film, shots: [Shot]) -> Bool {
+  claim result == not record_kept(film, shots)
+
+  recorded = film.record.size
+  shots.first_items(recorded) != film.record
+    or film.record.any(shot => not film.calendar.is_over(shot.day))
+    or shots[recorded..].any(shot => film.calendar.is_over(shot.day))
+}
+
 fn can_be_shot(film: Film, shot: Shot) -> Bool {
-  claim result == is_possible(film, shot)
+  claim result
+    == if is_new(film, shot) { is_possible(film, shot) } else { could_be_true(film, shot) }
 
   scene = film.scenes.get(Int(shot.scene)) else return false
-  place = film.places.get(Int(scene.place)) else return false
   calendar = film.calendar
+  if calendar.is_over(shot.day) { return shot.day <= calendar.days and shot.start < shot.end }
+  place = film.places.get(Int(scene.place)) else return false
   shot.end - shot.start == scene.length
     and calendar.is_shooting_day(shot.day)
-    and not calendar.is_over(shot.day)
     and place.is_lent_on(shot.day + calendar.loan_offset(place.hours, shot.start))
     and calendar.hours.from <= shot.start
     and shot.end <= calendar.hours.end()
@@ -218,8 +282,9 @@ fn has_overlap(film: Film, shots: [Shot]) -> Bool {
   claim result == not in_order(film, shots)
 
   for at, shot in shots {
-    for earlier in shots[..at] {
-      needed = film.time_to_move(earlier.scene, shot.scene)
+    for position, earlier in shots[..at] {
+      has_moved_on = position + 1 < film.record.size
+      needed = if has_moved_on { 0 } else { film.time_to_move(earlier.scene, shot.scene) }
       if earlier.day > shot.day or gap(earlier, shot) < needed { return true }
     }
   }
@@ -238,12 +303,24 @@ fn is_too_early(shots: [Shot], scene: SceneId, prerequisite: SceneId) -> Bool {
   false
 }
 
+fn is_too_late(shots: [Shot], scene: SceneId, spoiling: SceneId) -> Bool {
+  claim result == not never_follows(shots, scene, spoiling)
+
+  at = shots.find_where(shot => shot.scene == spoiling) else return false
+  shots[at..].any(shot => shot.scene == scene)
+}
+
 fn breaks_change(film: Film, shots: [Shot]) -> Bool {
   claim result == not changes_respected(film, shots)
 
   film.changes.any(change => {
-    change.before.any(scene => is_too_early(shots, change.made_by, scene))
-      or change.after.any(scene => is_too_early(shots, scene, change.made_by))
+    is_spoiled = if film.was_shot(change.made_by) {
+      change.before.any(scene => is_too_late(shots, scene, change.made_by))
+    } else {
+      change.before.any(scene => is_too_early(shots, change.made_by, scene))
+    }
+
+    is_spoiled or change.after.any(scene => is_too_early(shots, scene, change.made_by))
   })
 }
 
@@ -253,6 +330,7 @@ fn cuts_rest(film: Film, shots: [Shot]) -> Bool {
   for first in shots {
     for second in shots {
       if first.day >= second.day or gap(first, second) >= film.rest { continue }
+      if film.calendar.is_over(second.day) { continue }
       cast = film.scenes[first.scene].cast
       if film.scenes[second.scene].cast.any(actor => cast.has(actor)) { return true }
     }
@@ -264,17 +342,19 @@ fn cuts_rest(film: Film, shots: [Shot]) -> Bool {
 fn cuts_crew_rest(film: Film, shots: [Shot]) -> Bool {
   claim result == not crew_rested(film, shots)
 
-  shots.any(
-    first => shots.any(second => first.day < second.day and gap(first, second) < film.crew_rest)
-  )
+  shots.any(second => {
+    not film.calendar.is_over(second.day)
+      and shots.any(first => first.day < second.day and gap(first, second) < film.crew_rest)
+  })
 }
 
 fn has_long_day(film: Film, shots: [Shot]) -> Bool {
   claim result == not days_short_enough(film, shots)
 
-  shots.any(
-    first => shots.any(last => first.day == last.day and last.end - first.start > film.longest_day)
-  )
+  shots.any(first => {
+    not film.calendar.is_over(first.day)
+      and shots.any(last => first.day == last.day and last.end - first.start > film.longest_day)
+  })
 }
 
 pub fn Schedule.has_scene(self, scene: SceneId) -> Bool {

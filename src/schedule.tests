@@ -1,5 +1,5 @@
 import ./clock
-import ./samples { haircut, shot }
+import ./samples { begun, haircut, shot }
 
 // With no rest for the crew, the actors' own rest shows.
 fn broken_rule(shots: [Shot], crew_rest: clock.Minutes = 0) -> BrokenRule? {
@@ -68,8 +68,70 @@ expect broken_rule([shot(1, 1, "07:00-09:00"), shot(4, 1, "18:00-19:00")]) is no
 expect broken_rule([shot(1, 1, "07:00-09:00"), shot(4, 1, "18:01-19:01")]) == :long_day
 
 test "nothing new lands on a day that's over" {
-  var film = haircut()
-  film.calendar.done = 1
-  expect approve(film, [shot(4, 1, "09:00-10:00")]) fails :impossible_time
+  film = begun(1, [])
+  expect approve(film, [shot(4, 1, "09:00-10:00")]) fails :record
   expect approve(film, [shot(4, 2, "09:00-10:00")]) succeeds
+}
+
+// The rule that's broken if these shots follow the film's record.
+fn broken_after_record(film: Film, shots: [Shot]) -> BrokenRule? {
+  _ = approve(film, film.record + shots) catch rule { return rule }
+  none
+}
+
+test "what's been shot isn't dropped, moved or shot again" {
+  film = begun(1, [shot(4, 1, "09:00-10:00")])
+  expect approve(film, []) fails :record
+  expect approve(film, [shot(4, 1, "09:00-10:01")]) fails :record
+  expect approve(film, [shot(4, 2, "09:00-10:00")]) fails :record
+  expect broken_after_record(film, [shot(1, 1, "10:00-12:00")]) == :record
+  expect broken_after_record(film, [shot(4, 2, "09:00-10:00")]) == :repeated
+}
+
+test "the record may break the rules on length, light, hours, days, moves and rest" {
+  film = begun(5, [
+    shot(1, 3, "01:00-23:30"),
+    shot(2, 3, "23:30-09:00"),
+    shot(3, 4, "09:00-09:01"),
+    shot(4, 5, "00:00-00:30"),
+  ])
+  expect broken_after_record(film, []) is none
+}
+
+test "a record that can't be true isn't approved" {
+  for (record, rule) in [
+    ([shot(1, 1, "07:00-09:00"), shot(4, 3, "09:00-10:00")], BrokenRule.record),
+    (
+      [shot(1, 1, "07:00-09:00"), Shot { ..shot(4, 1, "09:00-10:00"), end: 540 }],
+      BrokenRule.impossible_time,
+    ),
+    ([shot(1, 1, "23:00-02:00"), shot(4, 2, "01:59-03:00")], BrokenRule.overlap),
+    ([shot(2, 1, "07:00-09:00"), shot(1, 1, "09:00-10:00")], BrokenRule.change),
+    ([shot(1, 1, "07:00-09:00"), shot(3, 1, "09:00-10:00")], BrokenRule.change),
+  ] {
+    expect broken_after_record(begun(2, record), []) == rule
+  }
+}
+
+test "both rests run from the recorded times" {
+  film = Film { ..begun(1, [shot(4, 1, "20:00-01:30")]), crew_rest: 8 * 60 }
+  expect broken_after_record(film, [shot(1, 2, "09:29-11:29")]) == :crew_rest
+  long_hair = shot(1, 2, "09:30-11:30")
+  expect broken_after_record(film, [long_hair, shot(2, 2, "13:29-14:29")]) == :rest
+  expect broken_after_record(film, [long_hair, shot(2, 2, "13:30-14:30")]) is none
+}
+
+test "a new scene needs time to move from the last recorded place, and no other" {
+  record = [shot(1, 1, "23:00-05:00"), Shot { ..shot(2, 1, "05:00-06:00"), start: 1740, end: 1800 }]
+  var film = Film { ..begun(1, record), rest: 0, crew_rest: 0, move_time: 3 * 60 }
+  film.scenes[2].light = :any
+  expect broken_after_record(film, [shot(3, 2, "06:00-09:00")]) is none
+  expect broken_after_record(film, [shot(4, 2, "08:59-09:59")]) == :overlap
+  expect broken_after_record(film, [shot(4, 2, "09:00-10:00")]) is none
+}
+
+test "a haircut that was shot too soon has happened, and the long hair can't be shot" {
+  film = begun(1, [shot(2, 1, "09:00-10:00")])
+  expect broken_after_record(film, [shot(3, 2, "18:00-21:00")]) is none
+  expect broken_after_record(film, [shot(1, 2, "09:00-11:00")]) == :change
 }
