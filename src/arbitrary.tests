@@ -2,9 +2,9 @@
 // several changes, which a scene may depend on in any number.
 import random { Rng }
 import time
-import ./clock { Window, minutes_per_day }
+import ./clock { Time, Window, minutes_per_day }
 import ./film {
-  Actor, ActorId, Calendar, Change, Day, Film, Light, Money, Place, PlaceId, Scene, SceneId,
+  Actor, ActorId, Calendar, Change, Day, Film, Light, Money, Place, PlaceId, Scene, SceneId, Shot,
 }
 
 fn any_window(edit rng: Rng, shortest: Int) -> Window {
@@ -92,5 +92,34 @@ pub fn any_film(seed: Int, scenes: Int, days: Day) -> Film {
 
   // The crew's rest hides the actors' unless it's shorter, so often there's none.
   if rng.chance(0.6) { film.crew_rest = rng.between(0, minutes_per_day) }
+  film
+}
+
+// Whether a scene could really have been the next to be shot. It may make a change too soon.
+fn could_be_next(film: Film, scene: SceneId) -> Bool {
+  shot_scenes = film.record.map(shot => shot.scene)
+  not shot_scenes.has(scene) and film.changes.all(change => {
+    not (if shot_scenes.has(change.made_by) { change.before } else { change.after }).has(scene)
+  })
+}
+
+// The same film with some days done. Their record could be true, but keeps none of a plan's rules.
+// Its times are multiples of `grain` minutes.
+pub fn with_record(take film: Film, seed: Int, grain: Int = 1) -> Film {
+  var rng = random.stream(seed, 1), scenes = film.scene_ids()
+  rng.shuffle(edit scenes)
+  film.calendar.done = rng.between(1, film.calendar.days)
+  var wrap = 0
+  for day in 1..=film.calendar.done {
+    wrap = max(wrap - minutes_per_day, 0)
+    while rng.chance(0.65) {
+      scene = scenes.first_where(id => could_be_next(film, id)) else break
+      start = wrap + if rng.chance(0.3) { 0 } else { grain * rng.below(20 * 60 / grain) }
+      end = Time.of(start + grain * rng.between(1, 6 * 60 / grain)) else break
+      film.record.push(Shot { scene, day, start, end })
+      wrap = end
+    }
+  }
+
   film
 }

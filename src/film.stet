@@ -112,6 +112,16 @@ pub fn Film.scene_ids(self) -> List<SceneId> {
 
 pub fn Film.was_shot(self, scene: SceneId) -> Bool { @record.any(shot => shot.scene == scene) }
 
+// The scenes that haven't been shot, except those that need intact something already changed.
+pub fn Film.scenes_left(self) -> List<SceneId> {
+  var closed = Set.of(@record.map(shot => shot.scene))
+  for change in @changes {
+    if @was_shot(change.made_by) { closed.extend(change.before) }
+  }
+
+  @scene_ids().filter(id => not closed.has(id))
+}
+
 pub fn Film.labels(self, ids: [SceneId]) -> Text {
   ids.map(id => Text(@scenes[id].label)).join(", ")
 }

@@ -1,5 +1,6 @@
 // The packer starts each scene as early as it can, which may leave everyone waiting for nightfall.
-// This moves each day's scenes later, to make the day as short as the rules allow.
+// This moves each day's scenes later, to make the day as short as the rules allow. Days that are
+// over stay as they were.
 import ./film { ActorId, Film, SceneId, Shot }
 import ./openings { Openings }
 import ./packer { moment }
@@ -63,6 +64,9 @@ pub fn close(film: Film, shots: [Shot]) -> List<Shot> {
   }
 
   var days = shots.chunks_by(shot => Int(shot.day)).map(day => copy day)
-  for edit day in reverse days { day = closer.close_day(day) }
+  for edit day in reverse days {
+    if not film.calendar.is_over(day[0].day) { day = closer.close_day(day) }
+  }
+
   days.flat_map(day => copy day)
 }

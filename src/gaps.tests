@@ -4,7 +4,7 @@ import ./clock
 import ./film { Day }
 import ./order { Order }
 import ./packer { Packer, first_draft }
-import ./samples { awkward, haircut, shot }
+import ./samples { awkward, begun, haircut, shot }
 import ./schedule { approve }
 
 test "a day's scenes close up toward its night scene, but stay in their light" {
@@ -13,6 +13,12 @@ test "a day's scenes close up toward its night scene, but stay in their light" {
     shot(2, 1, "14:00-15:00"),
     shot(3, 1, "20:00-23:00"),
   ]) == [shot(1, 1, "16:00-18:00"), shot(2, 1, "19:00-20:00"), shot(3, 1, "20:00-23:00")]
+}
+
+test "the gaps in a day that's over stay open" {
+  film = begun(1, [shot(1, 1, "07:00-09:00"), shot(4, 1, "15:00-16:00")])
+  expect close(film, film.record + [shot(2, 2, "07:00-08:00"), shot(3, 2, "18:00-21:00")])
+    == film.record + [shot(2, 2, "17:00-18:00"), shot(3, 2, "18:00-21:00")]
 }
 
 test "a gap stays open if closing it would cut into someone's rest" {

@@ -3,7 +3,7 @@
 import random { Rng }
 import ./film { Film, SceneId, Shot }
 
-// There's a list for each shooting day that's left, and each scene is in one of them.
+// There's a list for each shooting day that's left, and each scene that's left is in one of them.
 pub type Order { pub readonly days: List<List<SceneId>>, scene_count: Size }
 
 // Some scenes that are next to each other in one day.
@@ -16,11 +16,12 @@ pub fn Order.of(film: Film, shots: [Shot]) -> Order {
   })
 
   shot_scenes = Set.of(shots.map(shot => shot.scene))
-  for turn, scene in film.scene_ids().filter(id => not shot_scenes.has(id)) {
+  left = film.scenes_left()
+  for turn, scene in left.filter(id => not shot_scenes.has(id)) {
     days[turn % days.size].push(scene)
   }
 
-  Order { days, scene_count: film.scenes.size }
+  Order { days, scene_count: left.size }
 }
 
 // Becomes a copy of another order of the same film, with no new memory.

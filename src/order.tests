@@ -1,4 +1,4 @@
-import ./arbitrary { any_film }
+import ./arbitrary { any_film, with_record }
 import ./gaps
 import ./packer { Packer, first_draft }
 import ./samples { awkward }
@@ -11,6 +11,19 @@ test "however an order is varied, it has each scene once and packs within the ru
   for _ in 0..30 {
     order.vary(film, edit rng)
     expect order.days.flat_map(scenes => copy scenes).sorted() == film.scene_ids()
+    packer.pack(order)
+    _ = approve(film, packer.shots)
+    _ = approve(film, gaps.close(film, packer.shots))
+  }
+}
+
+test "after a record, an order has each scene that's left and packs within the rules" (seed: u32) {
+  film = with_record(each(awkward(seed, 12, 4), any_film(seed, 12, 4)), seed)
+  if film.calendar.days_left().is_empty() or film.scenes_left().is_empty() { return }
+  var order = Order.of(film, first_draft(film)), rng = random.new(seed), packer = Packer.new(film)
+  for _ in 0..30 {
+    order.vary(film, edit rng)
+    expect order.days.flat_map(scenes => copy scenes).sorted() == film.scenes_left()
     packer.pack(order)
     _ = approve(film, packer.shots)
     _ = approve(film, gaps.close(film, packer.shots))

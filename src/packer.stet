@@ -1,4 +1,5 @@
 // Packs scenes into days in the order that it's offered them, each as early as the rules allow.
+// Its shots begin with the record, and it's only offered scenes from `Film.scenes_left`.
 import ./clock { Time, minutes_per_day }
 import ./film { ActorId, Day, Film, SceneId, Shot }
 import ./openings { Openings }
@@ -20,7 +21,7 @@ pub type Packer {
 pub fn moment(day: Day, time: Time) -> Int { day * minutes_per_day + time }
 
 pub fn Packer.new(film: Film) -> Packer {
-  Packer {
+  var packer = Packer {
     film,
     days_left: film.calendar.days_left(),
     openings: openings.of_scenes(film),
@@ -28,14 +29,24 @@ pub fn Packer.new(film: Film) -> Packer {
     is_shot: SideTable<SceneId, Bool>.filled(film.scenes, false),
     rested_at: SideTable<ActorId, Int>.filled(film.actors, 0),
   }
+
+  packer.start_afresh()
+  packer
+}
+
+// Goes back to the end of the record. The next `start_day` wraps all of its days.
+fn Packer.start_afresh(edit self) {
+  for edit is_shot in @is_shot.items { is_shot = false }
+  for edit rested_at in @rested_at.items { rested_at = 0 }
+  @shots.clear()
+  @shots.extend(@film.record)
+  for shot in @film.record { @is_shot[shot.scene] = true }
+  @first_today = 0
 }
 
 // Starts afresh, and shoots each scene on the day that an order wants, or not at all.
 pub fn Packer.pack(edit self, order: Order) {
-  for edit is_shot in @is_shot.items { is_shot = false }
-  for edit rested_at in @rested_at.items { rested_at = 0 }
-  @shots.clear()
-  @first_today = 0
+  @start_afresh()
   for at, scenes in order.days {
     if scenes.is_empty() { continue }
     @start_day(@days_left[at])
@@ -129,7 +140,7 @@ fn Packer.add_all_that_fit(edit self, scenes: [SceneId]) {
 
 // Fills each day in turn, a place at a time, with no thought for the actors' pay.
 pub fn first_draft(film: Film) -> List<Shot> {
-  all = film.scene_ids().sorted_by(id => Int(film.scenes[id].place))
+  all = film.scenes_left().sorted_by(id => Int(film.scenes[id].place))
 
   // A night scene that went in first would use up the day.
   by_day = all.filter(id => film.scenes[id].light != :night)

@@ -1,6 +1,6 @@
 import ./arbitrary { any_film }
 import ./clock
-import ./samples { awkward, haircut, shot }
+import ./samples { awkward, begun, haircut, shot }
 import ./schedule { approve }
 
 test "the first draft waits for daylight, the haircut and the dark" {
@@ -59,6 +59,17 @@ test "a night scene that's listed first doesn't use up the first draft's day" {
   film.changes.clear()
   film.scenes.swap(0, 2)
   expect first_draft(film).map(each => Int(each.day)) == [1, 1, 1, 1]
+}
+
+test "the first draft goes on from the record, once the crew and each actor have rested" {
+  film = Film { ..begun(1, [shot(4, 1, "20:00-01:30")]), crew_rest: 8 * 60 }
+  expect first_draft(film)[1..]
+    == [shot(1, 2, "09:30-11:30"), shot(2, 2, "13:30-14:30"), shot(3, 2, "18:00-21:00")]
+}
+
+test "after a haircut that was shot too soon, only the short hair is planned" {
+  film = begun(1, [shot(2, 1, "09:00-10:00"), shot(4, 1, "10:00-11:00")])
+  expect first_draft(film)[2..] == [shot(3, 2, "18:00-21:00")]
 }
 
 test "every first draft keeps the rules" (seed: u32, scenes: u8) {

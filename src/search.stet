@@ -139,20 +139,22 @@ fn work_per_step(film: Film) -> Int {
 
   // Each scene that's offered to a full day makes the packer time that day again. However many days
   // there are, short scenes crowd into a few, since that saves pay.
-  even_share = scenes / max(film.calendar.days_left().size, 1)
-  crowds = film.scenes.sum(scene => (film.longest_day / scene.length).clamp(even_share, scenes))
+  left = film.scenes_left()
+  even_share = left.size / max(film.calendar.days_left().size, 1)
+  crowds = left.sum(id => (film.longest_day / film.scenes[id].length).clamp(even_share, left.size))
   retiming = crowds / 5
   film.calendar.days + film.actors.size + 3 * scenes + appearances + waits + retiming
 }
 
 // More scenes need more steps, up to a few seconds' work.
 pub fn usual_steps(film: Film) -> Int {
-  min(500 * film.scenes.size * film.scenes.size, 200_000_000 / work_per_step(film))
+  scenes = film.scenes_left().size
+  min(500 * scenes * scenes, 200_000_000 / work_per_step(film))
 }
 
-// The best shots that were found. They're never worse than the first draft.
+// The best shots that were found, after those on record. They're never worse than the first draft.
 pub fn best_shots(film: Film, steps: Int, seed: Int) -> List<Shot> {
-  if film.scenes.is_empty() or film.calendar.days_left().is_empty() { return [] }
+  if film.scenes_left().is_empty() or film.calendar.days_left().is_empty() { return film.record }
   draft = first_draft(film)
   start = Found { score: score.of(film, draft), order: Order.of(film, draft) }
 

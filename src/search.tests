@@ -1,4 +1,4 @@
-import ./arbitrary { any_film }
+import ./arbitrary { any_film, with_record }
 import ./breakdown
 import ./cost
 import ./film { Day, Money, SceneId }
@@ -44,6 +44,14 @@ test "a tiny film gets the best plan that there is" {
   expect outcome(film, best_shots(film, 300, 1)) == best_possible(film, edit shots)
 }
 
+test "the rest of a tiny film gets the best plan that there is, for the whole shoot" {
+  set_time_limit(120s)
+  seed = each(0..150)
+  film = with_record(awkward(seed, 3, 3), seed, grain: 30)
+  var shots = copy film.record
+  expect outcome(film, best_shots(film, 300, 1)) == best_possible(film, edit shots)
+}
+
 test "the plan keeps the rules, and is no worse than the first draft" (seed: u32, scenes: u8) {
   film = each(awkward(seed, scenes % 20, 5), any_film(seed, scenes % 20, 5))
   shots = best_shots(film, 40, seed)
@@ -71,6 +79,14 @@ fn has_room_for(film: Film, shots: [Shot], scene: SceneId) -> Bool {
 test "a small film leaves out no scene that could just be added" {
   set_time_limit(120s)
   film = any_film(each(0..40), 10, 3)
+  shots = gaps.close(film, best_shots(film, 500, 1))
+  for scene in approve(film, shots).left_out() { expect not has_room_for(film, shots, scene) }
+}
+
+test "a small replan leaves out no scene that could just be added" {
+  set_time_limit(120s)
+  seed = each(0..40)
+  film = with_record(any_film(seed, 10, 4), seed)
   shots = gaps.close(film, best_shots(film, 500, 1))
   for scene in approve(film, shots).left_out() { expect not has_room_for(film, shots, scene) }
 }
@@ -149,6 +165,12 @@ fn shot_list(days: Int) -> Film {
 
 test "spare days don't make the search of a few crowded days any longer" {
   expect usual_steps(shot_list(each(9, 60, 999))) <= usual_steps(shot_list(2))
+}
+
+test "days that are over don't count as room, when the search is sized" {
+  var film = shot_list(999)
+  film.calendar.done = 998
+  expect usual_steps(film) <= usual_steps(shot_list(1))
 }
 
 // A scene that's added to a day can make the packer time all of that day's scenes again. A billion
