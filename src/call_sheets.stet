@@ -70,12 +70,19 @@ fn warnings(film: Film, shots: [Shot]) -> Text {
   if text.is_empty() { "" } else { "\n{text}" }
 }
 
+// All that's said of a day that's over.
+fn what_was_shot(film: Film, day: Day) -> Text {
+  scenes = film.record.filter(shot => shot.day == day).map(shot => shot.scene)
+  if not scenes.is_empty() { return "shot {film.labels(scenes)}" }
+  if film.calendar.is_shooting_day(day) { "nothing shot" } else { "day off" }
+}
+
 fn call_sheet(schedule: Schedule, day: Day) -> Text {
   film = schedule.film
   title = heading(film.calendar, day)
+  if film.calendar.is_over(day) { return "{title}: {what_was_shot(film, day)}\n" }
   if not film.calendar.is_shooting_day(day) { return "{title}: day off\n" }
   shots = schedule.shots.filter(shot => shot.day == day)
-  if film.calendar.is_over(day) { return "{title}: nothing shot\n" }
   first = shots.first() else return "{title}: nothing to shoot\n"
 
   var text =

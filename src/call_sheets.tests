@@ -1,4 +1,4 @@
-import ./samples { haircut, shot }
+import ./samples { begun, haircut, shot }
 import ./schedule { approve }
 
 test "each day has a sheet, with its moves, calls and one-way changes" {
@@ -59,4 +59,11 @@ test "a day that's over with no scenes says so, unless it was a day off" {
     DAY 5, Fri 5 Mar 2027: nothing to shoot
 
     """
+}
+
+test "a day that's over lists its scenes in the order shot, even on a day off" {
+  film = begun(3, [shot(4, 3, "07:00-08:00"), shot(1, 3, "08:00-09:00")])
+  schedule = approve(film, film.record + [shot(2, 4, "07:00-08:00")])
+  expect call_sheet(schedule, 3) == "DAY 3, Wed 3 Mar 2027: shot 4, 1\n"
+  expect call_sheet(schedule, 4).contains(" Move from Pier before the call.\n")
 }

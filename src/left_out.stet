@@ -18,6 +18,12 @@ fn windows(film: Film, scene: Scene) -> Text {
   text
 }
 
+// The first change on record that spoiled something which a scene needs intact.
+fn too_late(film: Film, id: SceneId) -> Text? {
+  change = try film.changes.first_where(each => each.before.has(id) and film.was_shot(each.made_by))
+  "too late, since \"{change.name}\" was shot in {film.scenes[change.made_by].label}"
+}
+
 // Why a scene couldn't be shot even if there were no others.
 fn own_obstacle(film: Film, scene: Scene) -> Text? {
   place = film.places[scene.place]
@@ -62,7 +68,8 @@ pub fn list(schedule: Schedule) -> Text {
   var rows = List<List<Text>>()
   for id in schedule.left_out() {
     scene = film.scenes[id]
-    reason = own_obstacle(film, scene)
+    reason = too_late(film, id)
+      else own_obstacle(film, scene)
       else held_back(schedule, id)
       else "no room was found for its {length_text(scene.length)}"
     rows.push([scene.name(), reason])

@@ -1,8 +1,8 @@
-import ./arbitrary { any_film }
+import ./arbitrary { any_film, with_record }
 import ./breakdown
-import ./film { Shot }
+import ./film { Change, Shot }
 import ./packer
-import ./samples { haircut_text }
+import ./samples { begun, haircut_text, shot }
 import ./schedule { approve }
 
 // The list for the sample film, with one piece of its text replaced.
@@ -41,6 +41,26 @@ test "a scene's days may be over, which is said ahead of what it waits for" {
 
     """
   expect list_with("off: 3", "done: 5").count("the days when it could be shot are over") == 4
+}
+
+test "being too late for a change comes ahead of any other reason" {
+  var film = begun(each(1, 4), [shot(2, 1, "09:00-10:00"), shot(4, 1, "11:00-12:00")])
+  film.scenes[0].length = each(2 * 60, 13 * 60)
+  expect list(approve(film, packer.first_draft(film)))
+    == "NOT FITTING\n  1 Long hair  too late, since \"haircut\" was shot in 2\n"
+}
+
+test "of the changes that it's too late for, the file's first is named, not the first shot" {
+  var film = begun(1, [shot(4, 1, "09:00-10:00"), shot(2, 1, "11:00-12:00")])
+  film.changes.push(Change { name: "fire", made_by: SceneId(3), before: [SceneId(0)] })
+  expect too_late(film, SceneId(0)) == "too late, since \"haircut\" was shot in 2"
+}
+
+test "the scenes that are called too late are just the unshot ones that aren't left" (seed: u32) {
+  film = with_record(any_film(seed, 12, 5), seed)
+  for scene in film.scene_ids().filter(id => not film.was_shot(id)) {
+    expect (too_late(film, scene) is none) == film.scenes_left().has(scene)
+  }
 }
 
 test "a place's night may end on a morning when nothing is shot" {
