@@ -10,7 +10,7 @@ pub table Kind | keys: Str {
   film         | "days, done, off, start, hours, daylight, longest day, rest, crew rest, move time, move cost"
   actor        | "rate"
   place        | "days, hours"
-  scene        | "place, cast, length, light, before, makes, after"
+  scene        | "place, cast, length, light, before, makes, after, shot"
 }
 
 pub data Field { line: Int, key: Text, value: Text }

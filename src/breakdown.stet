@@ -5,6 +5,7 @@ import ./blocks { Block, Field, Kind, Mistake }
 import ./clock { Window }
 import ./film { Actor, ActorId, Calendar, Day, Film, Place, PlaceId, Scene, SceneId }
 import ./one_way
+import ./record
 import ./values
 
 const usual_hours = Window { from: 7 * 60, length: 16 * 60 }
@@ -156,5 +157,6 @@ pub fn read_film(text: Str) -> Film {
 
   film.changes = one_way.read_changes(scenes)
   refuse_circles(film, scenes)
+  film.record = record.read_record(film, scenes)
   film
 }

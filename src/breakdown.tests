@@ -1,6 +1,6 @@
 import random { Rng }
 import time
-import ./arbitrary { any_film }
+import ./arbitrary { any_film, with_record }
 import ./film { Change }
 
 const settings = "film Ferry\ndays: 9\ndaylight: 07:00-18:00\nmove cost: 80\n"
@@ -279,6 +279,7 @@ fn settings_text(film: Film, edit rng: Rng) -> Text {
   calendar = film.calendar
   var lines: List<Text> = [
     "days: {calendar.days}",
+    "done: {calendar.done}",
     "off: {days_text(calendar.days_off)}",
     "hours: {window_text(calendar.hours)}",
     "daylight: {window_text(calendar.daylight)}",
@@ -298,7 +299,7 @@ fn scene_text(film: Film, id: SceneId, edit rng: Rng) -> Text {
   makes = film.changes.filter(change => change.made_by == id)
   before = film.changes.filter(change => change.before.has(id))
   after = film.changes.filter(change => change.after.has(id))
-  lines: List<Text> = [
+  var lines: List<Text> = [
     "place: {any_case(film.places[scene.place].name, edit rng)}",
     "cast: {cast.join(", ")}",
     "length: {scene.length}m",
@@ -307,6 +308,10 @@ fn scene_text(film: Film, id: SceneId, edit rng: Rng) -> Text {
     "before: {before.map(change => any_case(change.name, edit rng)).join(", ")}",
     "after: {after.map(change => any_case(change.name, edit rng)).join(",")}",
   ]
+  if film.record.first_where(shot => shot.scene == id) is some(shot) {
+    lines.push("shot: {shot.day}, {clock.range_text(shot.start, shot.end)}")
+  }
+
   title = if scene.title.is_empty() { "" } else { ": {scene.title}" }
   block_text("scene {scene.label}{title}", lines, edit rng)
 }
@@ -333,7 +338,8 @@ fn file_text(film: Film, edit rng: Rng) -> Text {
 
 // The check on every run trusts the film as it was read, so it can't notice what's lost here.
 test "any film reads back as it was written" (seed: u32, scenes: u8) {
-  film = any_film(seed, scenes % 20, 12)
+  fresh = any_film(seed, scenes % 20, 12)
+  film = each(fresh, with_record(fresh, seed))
   var rng = random.new(seed)
   expect read_film(file_text(film, edit rng)) == film
 }

@@ -59,6 +59,25 @@ pub fn parse_window(text: Str) -> Window? {
   Window { from, length: if from < to { to - from } else { to - from + minutes_per_day } }
 }
 
+// Reads a time as `time_text` shows it, such as 23:00 or 01:30+1.
+fn parse_shown_time(text: Str) -> Time? {
+  (time_of_day, mark) = text.trim().cut('+')
+  days = match mark {
+    none => 0
+    some("1") => 1
+    some("2") => 2
+    else => return none
+  }
+
+  Time.of(days * minutes_per_day + (try parse_time(time_of_day)))
+}
+
+// Reads a range as `range_text` shows it. Its end needn't be after its start.
+pub fn parse_range(text: Str) -> (Time, Time)? {
+  (first, some(last)) = text.cut('-') else return none
+  (try parse_shown_time(first), try parse_shown_time(last))
+}
+
 // How many digits a time's hour is written with, if that hour is from 1 to 12.
 fn dial_digits(text: Str) -> Int? {
   hour = (try parse_time(text)) / 60

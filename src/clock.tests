@@ -24,6 +24,14 @@ test "a length reads back as it's shown" (minutes: Minutes) {
 expect [45, 60, 65].map(length_text) == ["45m", "1h", "1h05m"]
 expect range_text(1290, 1530) == "21:30-01:30+1"
 
+test "a range reads back as it's shown" (from: Time, to: Time) {
+  expect parse_range(range_text(from, to)) == (from, to)
+}
+
+test "a time has no mark but those that a call sheet could show" {
+  expect parse_range("23:00-01:00{each("+", "+0", "+2", "+01", "+1+1", "-1")}") is none
+}
+
 // Without its mark, a call at midnight would read as one a whole day earlier.
 expect [0, 1439, 1440, 2880].map(at => time_text(at)) == ["00:00", "23:59", "00:00+1", "00:00+2"]
 

@@ -1,15 +1,16 @@
 // Reads one field's value, or says what was expected there.
 import time
-import ./blocks { Field }
+import ./blocks { Field, Mistake }
 import ./clock { Minutes, Window }
-import ./film { Day, DaysDone, Length, Light, Money, Price, max_days, max_price }
+import ./film { Day, DaysDone, Length, Light, Money, Price, SceneId, Shot, max_days, max_price }
+
+fn twelve_hour_mistake(field: Field, times: Str) -> Mistake {
+  advice = "use the 24-hour clock with two digits, such as 09:00-17:00"
+  field.mistake("\"{times}\" could be a.m. or p.m.; {advice}")
+}
 
 pub fn window(field: Field) -> Window {
-  if clock.may_be_twelve_hour(field.value) {
-    advice = "use the 24-hour clock with two digits, such as 09:00-17:00"
-    fail field.mistake("\"{field.value}\" could be a.m. or p.m.; {advice}")
-  }
-
+  if clock.may_be_twelve_hour(field.value) { fail twelve_hour_mistake(field, field.value) }
   clock.parse_window(field.value) else fail field.expected("two times such as 07:00-19:30")
 }
 
@@ -66,4 +67,25 @@ pub fn days(field: Field, last_day: Day) -> List<Day> {
   }
 
   found
+}
+
+// Reads when a scene was shot, such as `2, 23:00-01:00+1`.
+pub fn shot(field: Field, scene: SceneId, done: DaysDone) -> Shot {
+  form = "a day and two times, such as \"2, 09:00-11:30\""
+  (day_text, some(times)) = field.value.cut(',') else fail field.expected(form)
+  if clock.may_be_twelve_hour(times.replace("+1", "")) {
+    fail twelve_hour_mistake(field, times.trim())
+  }
+
+  day = parse_day(day_text) else fail field.expected(form)
+  (start, end) = clock.parse_range(times) else fail field.expected(form)
+  if day > done {
+    fail field.mistake("day {day} isn't over, since the film's \"done\" is {done}")
+  }
+
+  if end <= start {
+    fail field.mistake("has to end after it starts; write a time past midnight like 01:00+1")
+  }
+
+  Shot { scene, day, start, end }
 }
