@@ -43,7 +43,7 @@ def usual_film(seed, days, scene_count):
     return Record(
         days=days, off=[4], hours=(6 * 60, 26 * 60), daylight=(7 * 60, 18 * 60),
         longest_day=11 * 60, rest=12 * 60, move_time=45, move_cost=Decimal(70),
-        rates=rates, places=places, scenes=scenes, crew_rest=None,
+        rates=rates, places=places, scenes=scenes, crew_rest=None, done=0, record={},
     )
 
 
@@ -79,10 +79,31 @@ def varied_film(seed):
         daylight=rng.choice([(rng.randint(240, 540), rng.randint(900, 1320)), window(6 * 60)]),
         longest_day=rng.randint(5 * 60, DAY), rest=rng.randint(8 * 60, DAY),
         move_time=rng.randint(0, 120), move_cost=Decimal(rng.choice(["0", "12.34", "500"])),
-        rates=rates, places=places, scenes=scenes,
+        rates=rates, places=places, scenes=scenes, done=0, record={},
         # The crew's rest hides the actors' unless it's shorter, so often there's none.
         crew_rest=rng.choice([0, None, rng.randint(0, DAY)]),
     )
+
+
+def makers(film):
+    return {name: label for label, scene in film.scenes.items() for name in scene.changes["makes"]}
+
+
+def begun(film, seed, done):
+    """Gives a film a record that could be true, but keeps none of a plan's rules."""
+    rng, made_by, wrap = random.Random(seed), makers(film), 0
+    film.done = done
+    for day in range(1, done + 1):
+        wrap = max(wrap - DAY, 0)
+        for label in rng.sample(sorted(film.scenes), rng.randint(0, 4)):
+            changes = film.scenes[label].changes
+            start = wrap + rng.choice([0, rng.randrange(20 * 60)])
+            end = start + rng.randint(1, 6 * 60)
+            is_in_order = all(made_by[name] in film.record for name in changes["after"])
+            is_too_late = any(made_by[name] in film.record for name in changes["before"])
+            if is_in_order and not is_too_late and label not in film.record and end < 2 * DAY:
+                film.record[label], wrap = (day, start, end), end
+    return film
 
 
 def file_text(film):
@@ -92,10 +113,14 @@ def file_text(film):
     def hours(window):
         return "-".join(f"{at // 60:02}:{at % 60:02}" for at in (window[0], (window[1] - 1) % DAY + 1))
 
+    def time(at):
+        return f"{at // 60 % 24:02}:{at % 60:02}" + "+1" * (at // DAY)
+
     text = f"film Audit\ndays: {film.days}\noff: {listed(film.off)}\nhours: {hours(film.hours)}\n"
     text += f"daylight: {hours(film.daylight)}\nlongest day: {film.longest_day}m\nrest: {film.rest}m\n"
     text += f"move time: {film.move_time}m\nmove cost: {film.move_cost}\n"
     text += "" if film.crew_rest is None else f"crew rest: {film.crew_rest}m\n"
+    text += f"done: {film.done}\n" if film.done else ""
     text += "".join(f"actor {name}\nrate: {rate}\n" for name, rate in film.rates.items())
     for name, place in film.places.items():
         text += f"place {name}\nhours: {hours(place.hours)}\n"
@@ -104,6 +129,9 @@ def file_text(film):
         text += f"scene {label}\nplace: {scene.place}\ncast: {listed(scene.cast)}\n"
         text += f"length: {scene.length}m\nlight: {scene.light}\n"
         text += "".join(f"{line}: {listed(names)}\n" for line, names in scene.changes.items() if names)
+        if label in film.record:
+            day, start, end = film.record[label]
+            text += f"shot: {day}, {time(start)}-{time(end)}\n"
     return text
 
 
@@ -127,7 +155,7 @@ def is_lent(film, place, day, start, end):
 
 
 def audit_day(film, day, sheet):
-    """Returns the day's scenes in order, the crew's call and wrap, and each actor's."""
+    """Returns the day's scenes in order, each with its start and end."""
     rows = re.findall(rf"^  ({TIME})-({TIME}) +(\d+) ", sheet, re.M)
     calls, previous = {}, None
     for start, end, label in rows:
@@ -149,14 +177,31 @@ def audit_day(film, day, sheet):
     assert {actor: (minutes(call), minutes(wrap)) for actor, call, wrap in printed} == calls
     crew = [tuple(map(minutes, times)) for times in re.findall(rf"Call ({TIME}), wrap ({TIME})", sheet)]
     assert crew == ([(minutes(rows[0][0]), minutes(rows[-1][1]))] if rows else [])
-    return [label for _, _, label in rows], crew, calls
+    return [(label, minutes(start), minutes(end)) for start, end, label in rows]
 
 
-def audit_changes(film, order):
-    made_by = {name: label for label, scene in film.scenes.items() for name in scene.changes["makes"]}
+def audit_day_over(film, day, sheet):
+    """Returns the same for a day that's over, from the record."""
+    shots = [(label, start, end) for label, (on, start, end) in film.record.items() if on == day]
+    labels = ", ".join(label for label, _, _ in shots)
+    summary = f"shot {labels}" if shots else "day off" if day in film.off else "nothing shot"
+    assert sheet.strip() == f"{day}: {summary}"
+    return shots
+
+
+def audit_changes(film, order, ending):
+    made_by = makers(film)
+    too_late = dict(re.findall(r"^  (\d+) +too late, since (.*)", ending, re.M))
     for label, scene in film.scenes.items():
+        spoiled = [name for name in made_by if name in scene.changes["before"] and made_by[name] in film.record]
+        if spoiled and label not in film.record:
+            assert label not in order
+            assert too_late[label] == f'"{spoiled[0]}" was shot in {made_by[spoiled[0]]}'
+        else:
+            assert label not in too_late
         for name in scene.changes["before"]:
-            assert made_by[name] not in order or label in order[: order.index(made_by[name])]
+            if made_by[name] in order and made_by[name] not in film.record:
+                assert label in order[: order.index(made_by[name])]
         for name in scene.changes["after"]:
             assert label not in order or made_by[name] in order[: order.index(label)]
 
@@ -185,21 +230,30 @@ def audit(film):
     sheets, ending = run.stdout.split("WHO WORKS, WHO WAITS")
     order, worked, rested_at = [], {actor: [] for actor in film.rates}, {}
     crew_rest, crew_rested_at = film.rest if film.crew_rest is None else film.crew_rest, 0
+    last_place, wrap = None, 0
     for day, sheet in enumerate(sheets.split("\nDAY ")[1:], 1):
-        labels, crew, calls = audit_day(film, day, sheet)
-        order += labels
-        for call, wrap in crew:
-            assert day * DAY + call >= crew_rested_at
-            crew_rested_at = day * DAY + wrap + crew_rest
-        for actor, (call, wrap) in calls.items():
-            assert day * DAY + call >= rested_at.get(actor, 0)
-            rested_at[actor] = day * DAY + wrap + film.rest
+        is_new = day > film.done
+        shots = audit_day(film, day, sheet) if is_new else audit_day_over(film, day, sheet)
+        wraps = {}
+        for label, start, end in shots:
+            scene, start = film.scenes[label], day * DAY + start
+            if is_new:
+                assert start >= crew_rested_at
+                assert all(start >= rested_at.get(actor, 0) for actor in scene.cast)
+                assert start >= wrap + (film.move_time if last_place not in (None, scene.place) else 0)
+            order.append(label)
+            last_place, wrap = scene.place, day * DAY + end
+            wraps.update({actor: wrap for actor in scene.cast})
+        if shots:
+            crew_rested_at = wrap + crew_rest
+        for actor, own_wrap in wraps.items():
+            rested_at[actor] = own_wrap + film.rest
             worked[actor].append(day)
 
     left_out = re.findall(r"^  (\d+) ", ending.partition("NOT FITTING")[2], re.M)
     assert sorted(order + left_out) == sorted(film.scenes)
     assert run.returncode == (1 if left_out else 0)
-    audit_changes(film, order)
+    audit_changes(film, order, ending)
     audit_cost(film, order, worked, ending)
     return len(left_out)
 
@@ -207,6 +261,7 @@ def audit(film):
 assert audit(usual_film(seed=1, days=10, scene_count=35)) == 0
 assert audit(usual_film(seed=2, days=7, scene_count=50)) > 0
 audit(usual_film(seed=3, days=999, scene_count=2000))  # the most days that a file may give
+audit(begun(usual_film(seed=3, days=999, scene_count=2000), seed=3, done=500))
 
 # Shooting nothing would keep every rule, so most of these scenes have to fit.
 scenes = left_out = 0
@@ -216,3 +271,13 @@ for seed in range(60):
     scenes += len(film.scenes)
     left_out += audit(film)
 assert 0 < left_out < scenes / 2, f"{left_out} of {scenes} scenes were left out"
+
+# The same goes for the scenes that are still to be shot, when a shoot has begun.
+unshot = left_out = 0
+for seed in range(60, 120):
+    print(f"begun film {seed}", flush=True)
+    film = varied_film(seed)
+    film = begun(film, seed, done=1 + seed % (film.days // 2))
+    unshot += len(film.scenes) - len(film.record)
+    left_out += audit(film)
+assert 0 < left_out < unshot * 2 / 3, f"{left_out} of {unshot} unshot scenes were left out"
