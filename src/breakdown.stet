@@ -121,6 +121,11 @@ pub fn read_film(text: Str) -> Film {
   }
 
   claim if succeeds and blocks.split(text) returns found {
+    listed = found.filter(each => each.kind == :scene)
+    record.is_as_written(listed, result.calendar.done, result.record)
+  }
+
+  claim if succeeds and blocks.split(text) returns found {
     every block in found {
       (if block.kind is :film | :place { not has_twelve_hour(block, "hours") })
         and (if block.kind == :film { not has_twelve_hour(block, "daylight") })

@@ -1,12 +1,31 @@
 // Reads what has been shot from the scenes' `shot` lines, and refuses a record that can't be true.
 import ./blocks { Block }
 import ./clock
-import ./film { Film, SceneId, Shot }
+import ./film { DaysDone, Film, SceneId, Shot }
 import ./packer { moment }
 import ./values
 
+// Whether a scene's block has a `shot` line that gives this shot.
+spec fn is_written(scenes: [Block], done: DaysDone, shot: Shot) -> Bool {
+  scenes.get(Int(shot.scene)) is some(block)
+    and block.optional("shot") is some(field)
+    and values.shot(field, shot.scene, done) returns given
+    and given == shot
+}
+
+// The check on every run can't notice a shot that was lost or made up here.
+pub spec fn is_as_written(scenes: [Block], done: DaysDone, record: [Shot]) -> Bool {
+  (every shot in record { is_written(scenes, done, shot) }) and every index, block in scenes {
+    if block.optional("shot") is not none {
+      any shot in record { Int(shot.scene) == index }
+    }
+  }
+}
+
 // In the order shot.
 pub fn read_record(film: Film, scenes: [Block]) -> List<Shot> {
+  claim if succeeds { is_as_written(scenes, film.calendar.done, result) }
+
   var record = List<Shot>()
   for index, block in scenes {
     field = block.optional("shot") else continue

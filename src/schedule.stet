@@ -175,7 +175,7 @@ spec fn keeps_rules(film: Film, shots: [Shot]) -> Bool {
     and days_short_enough(film, shots)
 }
 
-// The rules above go by a shot's place in the list. These three go by the clock, as the crew does.
+// The rules above go by a shot's place in the list. These go by the clock, as the crew does.
 pub proof fn nobody_is_needed_twice_at_once(schedule: Schedule, one: Shot, other: Shot) {
   require schedule.shots.has(one), schedule.shots.has(other), one != other
   claim time_between(one, other) >= 0 or time_between(other, one) >= 0
@@ -207,6 +207,39 @@ pub proof fn nothing_is_shot_in_the_crews_night(schedule: Schedule, last: Shot, 
   require 0 <= minute - (24 * 60 * last.day + last.end) < schedule.film.crew_rest
   claim every shot in schedule.shots {
     if is_new(schedule.film, shot) { not (shot.start <= minute - 24 * 60 * shot.day < shot.end) }
+  }
+}
+
+// A recorded scene is in the plan just as it was shot, and a day that's over has nothing else.
+pub proof fn the_past_is_left_alone(schedule: Schedule, shot: Shot) {
+  claim if schedule.film.record.has(shot) { schedule.shots.has(shot) }
+  claim if schedule.shots.has(shot) and shot.day <= schedule.film.calendar.done {
+    schedule.film.record.has(shot)
+  }
+
+  claim every recorded in schedule.film.record {
+    if schedule.shots.has(shot) and shot.scene == recorded.scene { shot == recorded }
+  }
+}
+
+// However the record ended, no new scene starts until the crew and its own cast have rested.
+pub proof fn nobody_is_called_early_after_the_record(schedule: Schedule, past: Shot, next: Shot) {
+  require schedule.film.record.has(past)
+  require schedule.shots.has(next), not schedule.film.record.has(next)
+  claim time_between(past, next) >= schedule.film.crew_rest
+  claim every actor: ActorId {
+    if acts_in(schedule.film, actor, past) and acts_in(schedule.film, actor, next) {
+      time_between(past, next) >= schedule.film.rest
+    }
+  }
+}
+
+// Once the hair is cut, the only long-haired scenes in the plan are those that were already shot.
+pub proof fn nothing_spoiled_is_planned(schedule: Schedule, change: Change, spoiling: Shot) {
+  require schedule.film.changes.has(change)
+  require schedule.film.record.has(spoiling), spoiling.scene == change.made_by
+  claim every shot in schedule.shots {
+    if change.before.has(shot.scene) { schedule.film.record.has(shot) }
   }
 }
 

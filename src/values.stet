@@ -71,6 +71,15 @@ pub fn days(field: Field, last_day: Day) -> List<Day> {
 
 // Reads when a scene was shot, such as `2, 23:00-01:00+1`.
 pub fn shot(field: Field, scene: SceneId, done: DaysDone) -> Shot {
+  claim if succeeds {
+    result.scene == scene and result.day <= done and result.start < result.end
+  }
+
+  claim if succeeds {
+    field.value.cut(',') is (_, some(range))
+      and not clock.may_be_twelve_hour(range.replace("+1", ""))
+  }
+
   form = "a day and two times, such as \"2, 09:00-11:30\""
   (day_text, some(times)) = field.value.cut(',') else fail field.expected(form)
   if clock.may_be_twelve_hour(times.replace("+1", "")) {
