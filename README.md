@@ -47,6 +47,7 @@ with `#` is a comment. A line in **bold** is required.
 | `film` | **days** | calendar days in the shoot, with any days off (up to 999) | |
 | | **daylight** | sunrise to sunset | |
 | | **move cost** | the price of each change of place | |
+| | done | how many days are over, from 0 to `days`; they get nothing new | 0 |
 | | off | days with no shooting, such as `6-7` | none |
 | | start | the date of day 1, such as `2027-04-12` | no dates |
 | | hours | earliest call to latest wrap; `14:00-02:00` runs past midnight | 07:00-23:00 |
@@ -64,21 +65,53 @@ with `#` is a comment. A line in **bold** is required.
 | | makes | the one-way changes that happen in it | none |
 | | before | the changes that mustn't have happened yet | none |
 | | after | the changes that must have happened | none |
+| | shot | its day, and when it really started and ended, such as `2, 09:00-11:30` | not shot yet |
 
 Write times by the 24-hour clock, with two digits, as in `09:00-17:00`. A range is refused if both
 its hours are from 1 to 12 and at least one has a single digit, such as `9:00-5:00`, `09:00-5:00` or
 `6:00-11:00`. Any other is read by the 24-hour clock, such as `7:00-18:30` or `23:00-2:00`. So the
 rule can't catch every slip: `11:00-10:00` still means 23 hours.
 
+## Once the shoot has begun
+
+Keep every scene in the file. Say how many days are over, and when each scene was really shot. Here
+day 1 was lost to rain, and on day 2 the long hair ran far into the night:
+
+    film The Haircut
+      done: 2
+      ...
+
+    scene 1: Long hair in the wind
+      shot: 2, 15:00-01:00+1
+      ...
+
+The new plan lets everyone rest from that wrap:
+
+    DAY 1: nothing shot
+
+    DAY 2: shot 1
+
+    DAY 3
+      Call 13:00, wrap 14:30. Daylight 07:00-18:00. Move from Pier before the call.
+
+Write the times as call sheets print them, with `+1` past midnight. The record is taken as fact,
+whatever rules it broke, and is refused only if it can't be true, as when two scenes overlap. If a
+change was made too soon, the unshot scenes that needed the thing intact are listed as too late. The
+chart and the cost cover the whole shoot, so when `done` equals `days`, they're the final bill.
+
+The days that are left are searched afresh, so a new plan can cost more than the rest of the old one.
+If it does, try `--effort` or another `--seed`.
+
 ## What's sure
 
 **Checked on every run,** before anything is printed, against the film as it was read:
-- no scene is shot twice;
-- a change is shot only after every scene that needs the thing intact, and a scene that needs it
-  changed only after the change;
-- the crew has its full rest between days, and every actor has theirs;
-- each scene has its full length, in its light, in working hours and while its place is lent;
-- scenes don't overlap, there's time for each move, and no day is too long.
+- the plan begins with the record, unchanged, and has nothing else on a day that's over;
+- no scene is shot twice, and no two overlap;
+- a change is planned only after every scene that needs the thing intact, and no such scene follows a
+  recorded change. A scene that needs it changed comes only after the change;
+- before each new day, the crew has its full rest, and every actor has theirs, also from the record;
+- each new scene has its full length, in its light, in working hours and while its place is lent;
+- there's time to move to each new scene, and no new day is too long.
 
 Here a day runs to the end of its working hours, even past midnight, and always has 24 hours. NOTES.md
 says what that means for days off, for a place's days and for the night when the clocks change.
@@ -88,12 +121,15 @@ crash or hang. That the planner's plans do keep them is only tested. If one didn
 would stop with an error and print no plan.
 
 **Proved** of any plan that passes:
-- By the clock, no two scenes overlap, and every scene that needs something intact has wrapped when
-  the scene that changes it starts.
-- Once a day has wrapped, nothing is shot until the crew's rest is over.
+- By the clock, no two scenes overlap, and every scene that needs something intact has wrapped when a
+  new scene that changes it starts. No new scene needs intact what a recorded one changed.
+- Each recorded scene is there once, on its day and at its times.
+- Once a day has wrapped, nothing new is shot until the crew's rest is over. No new scene starts
+  within its actors' rest after a recorded one.
 - The scenes that don't fit are exactly those that aren't shot, each once.
-- An actor's paid days are exactly those from their first to their last, and each is rightly counted
-  as working or waiting. Their pay is those days times their rate, and nothing if they have no scene.
+- An actor's paid days are exactly those from their first to their last, recorded or planned, and
+  each is rightly counted as working or waiting. Their pay is those days times their rate, and nothing
+  if they have no scene.
 - The total is everyone's pay, plus the move cost for each change of place.
 
 These proofs stop at the figures. Turning them into text is only tested, in part by test/audit.py,
@@ -104,12 +140,16 @@ which checks what the built program prints against the rules, with none of its c
   ties that scene to the one that `makes` the change. This starts from the file as split into blocks,
   lines and names. The splitting is only tested, and so is the rest of reading: the settings, rates,
   places and casts, the scenes' order, that no tie is made up, and the refusal of other bad files.
-- No film is read whose daylight, working hours or place's hours were judged to be possibly by the
-  twelve-hour clock. That judgment is only tested, on every way to write a range's two hours.
+- The record has a shot for each `shot` line, and none that no line gives. Each is on a day that's
+  over, and ends after it starts. Reading a line's day and times is only tested. So are the record's
+  order, and that the reader refuses just the records that the check would.
+- No film is read whose daylight, working hours, place's hours or recorded times were judged to be
+  possibly by the twelve-hour clock. That judgment is only tested: on every way to write a range's two
+  hours, and for recorded times on a few examples.
 - The search is given `--seed` and `--effort`, and its plan goes through the step that closes a day's
   gaps before it's checked. What the search and that step do is only tested.
 
 **Only tested,** besides: the exit codes, the reasons why scenes don't fit, how plans are ranked, and
-that the search finds a good plan. On 60 three-scene films it matches a trial of every plan, ties
-included. On real ones, a cheaper plan may exist, and "no room was found" doesn't prove that there's
-none.
+that the search finds a good plan. On 60 three-scene films, and on 150 more with some days done, it
+matches a trial of every plan, ties included. On real ones, a cheaper plan may exist, and "no room was
+found" doesn't prove that there's none.
