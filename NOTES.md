@@ -10,7 +10,7 @@ None.
    already changed.
 3. The crew gets its full rest between one day's wrap and the next call, whoever is in the scenes,
    and every actor gets theirs, however short the crew's is. That holds for every new scene, counting
-   from the recorded times too.
+   from the recorded times too. An actor's rest ends at their own call, so make-up is no part of it.
 4. An actor is paid for each day from their first to their last, recorded or planned, and for no
    other.
 5. A day scene is planned wholly in daylight, and a night scene wholly in the dark.
@@ -19,6 +19,8 @@ None.
 7. A range of times that may be by the twelve-hour clock, such as `9:00-5:00`, never yields a plan.
 8. What's been shot stays as I recorded it. It's never moved or shot again, and nothing new lands on
    a day that's over.
+9. On every call sheet, each actor's call is exactly their make-up time before their first scene of
+   that day.
 
 ## Other rules
 - Both rests go by the clock, also after a wrap past midnight, and exactly that long is enough. They
@@ -41,7 +43,13 @@ None.
 - A place's hours belong to the day on which they open. So `days: 3` with `hours: 18:00-09:00` lasts
   until the morning of day 4, and doesn't include the morning of day 3. Hours that open between a
   night shoot's midnight and sunrise belong to that night.
-- An actor's call is the start of their first scene that day, and their wrap is the end of their last.
+- An actor has one call a day, and their wrap is the end of their last scene.
+- Make-up needs no crew, light or place, and any number of actors can have it at once, during other
+  scenes or a move. The day's own call, the working hours, the longest day and the crew's rest go by
+  the scenes alone.
+- A call before midnight is printed like 23:30-1. It belongs to its scene's day and adds no paid day,
+  so by the clock it may fall on a day off, on a day that's over, or on the eve of day 1.
+- The table of actors has an `On set` column just on the days when someone in it has make-up.
 - Once its scenes and their order are chosen, a day is timed to be as short as the later days allow,
   so that people aren't called just to wait for nightfall. If timings tie, the earliest wrap wins.
 - The daylight is the same on every day, and every day has 24 hours. For a shoot across the night
