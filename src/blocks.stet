@@ -8,7 +8,7 @@ pub data Mistake { line: Int, message: Text }
 
 pub table Kind | keys: Str {
   film         | "days, done, off, start, hours, daylight, longest day, rest, crew rest, move time, move cost"
-  actor        | "rate"
+  actor        | "rate, make-up"
   place        | "days, hours"
   scene        | "place, cast, length, light, before, makes, after, shot"
 }

@@ -21,7 +21,7 @@ expect split("actor Mara\nrate 5") fails Mistake { line: 2, .. }
 
 expect split("actor Mara\nrat: 5") fails Mistake {
   line: 2,
-  message: "rat: unknown here; \"actor\" takes rate",
+  message: "rat: unknown here; \"actor\" takes rate, make-up",
 }
 
 expect split("actor Mara\nrate: 5\nrate: 6") fails Mistake {

@@ -66,7 +66,11 @@ fn read_actor(block: Block) -> Actor {
     fail block.mistake("has a comma, which would split a cast list")
   }
 
-  Actor { name: block.name, rate: values.price(block.required("rate")) }
+  Actor {
+    name: block.name,
+    rate: values.price(block.required("rate")),
+    make_up: block.optional("make-up").map(values.minutes) else 0,
+  }
 }
 
 fn read_place(block: Block, days: Day) -> Place {

@@ -95,6 +95,18 @@ test "the crew's rest is refused just as the actors' is" {
 
 expect mistake_in("crew rest: 8h\ncrew rest: 9h") == "6: crew rest: already given on line 5"
 
+test "an actor's make-up takes from 0m, if it's left out, to 24h" {
+  (line, minutes) =
+    each(("", 0), ("make-up: 0m", 0), ("Make-Up: 1h30m", 90), ("make-up: 24h", 1440))
+  expect read_film("{settings}actor Mara\nrate: 100\n{line}").actors[0].make_up == minutes
+}
+
+test "any other make-up is refused at its line" {
+  value = each("", "ages", "90", "-1h", "30s", "24h1m")
+  expect mistake_in("actor Mara\nrate: 100\nmake-up: {value}")
+    == "7: make-up: expected a length such as 45m or 1h30m, up to 24h, but found \"{value}\""
+}
+
 test "a mistake is reported with its line" {
   expect read_film("") fails Mistake { line: 1, message: "expected \"film\" and a title" }
   expect mistake_in("film Other") == "5: film Other is a second film in one file"

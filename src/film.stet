@@ -19,7 +19,11 @@ pub type SceneId = index of Film.scenes
 
 pub type Light = day | night | any
 
-pub data Actor { name: Text, rate: Price }
+pub data Actor {
+  name: Text,
+  rate: Price,
+  make_up: Minutes = 0,  // from their call to their first scene of the day
+}
 
 // The days and hours are those for which the place is lent. If `days` is none, it's every day.
 pub data Place { name: Text, days: List<Day>?, hours: Window }
