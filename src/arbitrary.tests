@@ -92,6 +92,11 @@ pub fn any_film(seed: Int, scenes: Int, days: Day) -> Film {
 
   // The crew's rest hides the actors' unless it's shorter, so often there's none.
   if rng.chance(0.6) { film.crew_rest = rng.between(0, minutes_per_day) }
+  for edit actor in film.actors {
+    longest = if rng.chance(0.2) { minutes_per_day } else { 3 * 60 }
+    if rng.chance(0.3) { actor.make_up = rng.between(1, longest) }
+  }
+
   film
 }
 

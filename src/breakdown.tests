@@ -332,7 +332,7 @@ fn scene_text(film: Film, id: SceneId, edit rng: Rng) -> Text {
 fn file_text(film: Film, edit rng: Rng) -> Text {
   var piles: List<List<Text>> = [
     [settings_text(film, edit rng)],
-    film.actors.map(actor => "actor {actor.name}\nrate: {actor.rate}\n"),
+    film.actors.map(actor => "actor {actor.name}\nrate: {actor.rate}\nmake-up: {actor.make_up}m\n"),
     film.places.map(place => {
       days_line = place.days.map(days => "days: {days_text(days)}\n") else ""
       "place {place.name}\n{days_line}hours: {window_text(place.hours)}\n"

@@ -143,6 +143,9 @@ pub fn Film.least_gap(self, from: SceneId, to: SceneId, is_overnight: Bool) -> M
   max(@time_to_move(from, to), if is_overnight { @crew_rest } else { 0 })
 }
 
+// The least time from an actor's wrap to a scene of theirs on a later day. Make-up isn't rest.
+pub fn Film.turnaround(self, actor: ActorId) -> Int { @rest + @actors[actor].make_up }
+
 // Whether the cost could be counted even if everyone were paid for every day, with a move for every
 // scene.
 pub fn Film.is_cost_in_range(self) -> Bool {

@@ -9,8 +9,8 @@ import ./packer { moment }
 type Closer {
   film: read Film,
   openings: SideTable<SceneId, Openings>,
-  next_call: SideTable<ActorId, Int?>,  // on a later day, by `moment`
-  next_shot: Shot? = none,              // the first on a later day
+  next_on_set: SideTable<ActorId, Int?>,  // on a later day, by `moment`
+  next_shot: Shot? = none,                // the first on a later day
 }
 
 // One day's shots, each as late as it can be if the day has to be over by `wrap`.
@@ -25,7 +25,7 @@ fn Closer.delayed(self, take shots: List<Shot>, wrap: Int) -> List<Shot> {
     }
 
     for actor in scene.cast {
-      if @next_call[actor] is some(call) { end = min(end, call - @film.rest) }
+      if @next_on_set[actor] is some(due) { end = min(end, due - @film.turnaround(actor)) }
     }
 
     start = @openings[shot.scene].latest(shot.day, end - moment(shot.day, 0) - scene.length)
@@ -49,7 +49,9 @@ fn Closer.close_day(edit self, packed: [Shot]) -> List<Shot> {
   }
 
   for shot in reverse best {
-    for actor in @film.scenes[shot.scene].cast { @next_call[actor] = moment(shot.day, shot.start) }
+    for actor in @film.scenes[shot.scene].cast {
+      @next_on_set[actor] = moment(shot.day, shot.start)
+    }
   }
 
   @next_shot = best[0]
@@ -60,7 +62,7 @@ pub fn close(film: Film, shots: [Shot]) -> List<Shot> {
   var closer = Closer {
     film,
     openings: openings.of_scenes(film),
-    next_call: SideTable<ActorId, Int?>.filled(film.actors, none),
+    next_on_set: SideTable<ActorId, Int?>.filled(film.actors, none),
   }
 
   var days = shots.chunks_by(shot => Int(shot.day)).map(day => copy day)

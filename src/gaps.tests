@@ -4,7 +4,7 @@ import ./clock
 import ./film { Day }
 import ./order { Order }
 import ./packer { Packer, first_draft }
-import ./samples { awkward, begun, haircut, shot }
+import ./samples { awkward, begun, haircut, shot, with_make_up }
 import ./schedule { approve }
 
 test "a day's scenes close up toward its night scene, but stay in their light" {
@@ -27,6 +27,12 @@ test "a gap stays open if closing it would cut into someone's rest" {
     shot(3, 1, "22:00-01:00"),
     shot(4, 2, "06:00-07:00"),
   ])[0] == shot(2, 1, "17:00-18:00")
+}
+
+test "a gap stays open if closing it would leave no time for both rest and make-up" {
+  film = with_make_up(Film { ..haircut(), crew_rest: 0 }, mara: 3 * 60, jon: 90)
+  packed = [shot(2, 1, "14:00-15:00"), shot(3, 1, "22:00-01:00"), shot(4, 2, "06:00-07:00")]
+  expect close(film, packed)[0] == shot(2, 1, "15:30-16:30")
 }
 
 test "a day is made shorter by a later wrap only if the crew can still rest" {

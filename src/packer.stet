@@ -11,7 +11,7 @@ pub type Packer {
   openings: SideTable<SceneId, Openings>,
   prerequisites: SideTable<SceneId, List<SceneId>>,
   is_shot: SideTable<SceneId, Bool>,
-  rested_at: SideTable<ActorId, Int>,  // when the rest after an earlier day ends, by `moment`
+  ready_at: SideTable<ActorId, Int>,  // rested from an earlier day and made up, by `moment`
   day: Day = 1,
   first_today: Size = 0,  // where this day starts in `shots`
   pub readonly shots: List<Shot> = [],
@@ -27,7 +27,7 @@ pub fn Packer.new(film: Film) -> Packer {
     openings: openings.of_scenes(film),
     prerequisites: film.prerequisites(),
     is_shot: SideTable<SceneId, Bool>.filled(film.scenes, false),
-    rested_at: SideTable<ActorId, Int>.filled(film.actors, 0),
+    ready_at: SideTable<ActorId, Int>.filled(film.actors, 0),
   }
 
   packer.start_afresh()
@@ -37,7 +37,7 @@ pub fn Packer.new(film: Film) -> Packer {
 // Goes back to the end of the record. The next `start_day` wraps all of its days.
 fn Packer.start_afresh(edit self) {
   for edit is_shot in @is_shot.items { is_shot = false }
-  for edit rested_at in @rested_at.items { rested_at = 0 }
+  for edit ready_at in @ready_at.items { ready_at = 0 }
   @shots.clear()
   @shots.extend(@film.record)
   for shot in @film.record { @is_shot[shot.scene] = true }
@@ -60,7 +60,7 @@ pub fn Packer.has_shot(self, scene: SceneId) -> Bool { @is_shot[scene] }
 fn Packer.start_day(edit self, day: Day) {
   for shot in @shots[@first_today..] {
     for actor in @film.scenes[shot.scene].cast {
-      @rested_at[actor] = moment(shot.day, shot.end) + @film.rest
+      @ready_at[actor] = moment(shot.day, shot.end) + @film.turnaround(actor)
     }
   }
 
@@ -95,7 +95,7 @@ fn Packer.earliest_shot(self, id: SceneId, position: Size, call: Int) -> Shot? {
     ready = max(ready, moment(previous.day, previous.end) + gap)
   }
 
-  for actor in scene.cast { ready = max(ready, @rested_at[actor]) }
+  for actor in scene.cast { ready = max(ready, @ready_at[actor]) }
   start = try @openings[id].earliest(@day, ready - moment(@day, 0))
   Shot { scene: id, day: @day, start, end: start + scene.length }
 }

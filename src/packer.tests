@@ -1,6 +1,6 @@
 import ./arbitrary { any_film }
 import ./clock
-import ./samples { awkward, begun, haircut, shot }
+import ./samples { awkward, begun, haircut, shot, with_make_up }
 import ./schedule { approve }
 
 test "the first draft waits for daylight, the haircut and the dark" {
@@ -65,6 +65,22 @@ test "the first draft goes on from the record, once the crew and each actor have
   film = Film { ..begun(1, [shot(4, 1, "20:00-01:30")]), crew_rest: 8 * 60 }
   expect first_draft(film)[1..]
     == [shot(1, 2, "09:30-11:30"), shot(2, 2, "13:30-14:30"), shot(3, 2, "18:00-21:00")]
+}
+
+test "a scene waits for its actor's rest and then their make-up, while other scenes go on" {
+  film = Film { ..begun(1, [shot(4, 1, "20:00-01:30")]), crew_rest: 8 * 60 }
+  expect first_draft(with_make_up(film, mara: 3 * 60, jon: 90))[1..]
+    == [shot(1, 2, "09:30-11:30"), shot(2, 2, "15:00-16:00"), shot(3, 2, "18:00-21:00")]
+}
+
+test "rest and make-up together can reach across a whole day" {
+  var film = with_make_up(Film { ..haircut(), changes: [] }, mara: 24 * 60)
+  film.calendar.days_off = [2]
+  var packer = Packer.new(film)
+  expect packer.add(SceneId(2))
+  packer.start_day(3)
+  expect packer.add(SceneId(0))
+  expect packer.shots == [shot(3, 1, "18:00-21:00"), shot(1, 3, "09:00-11:00")]
 }
 
 test "after a haircut that was shot too soon, only the short hair is planned" {

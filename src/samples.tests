@@ -1,7 +1,7 @@
 // Films and shots for the other modules' tests.
 import random { Rng }
 import ./breakdown
-import ./clock
+import ./clock { Minutes }
 import ./film { Day, DaysDone, Film, SceneId, Shot }
 
 pub const haircut_text = """
@@ -58,11 +58,18 @@ pub fn begun(done: DaysDone, record: [Shot]) -> Film {
   film
 }
 
+// A sample film in which Mara and Jon need so many minutes of make-up.
+pub fn with_make_up(take film: Film, mara: Minutes = 0, jon: Minutes = 0) -> Film {
+  film.actors[0].make_up = mara
+  film.actors[1].make_up = jon
+  film
+}
+
 fn one_of(edit rng: Rng, choices: [Str]) -> Text { Text(choices[rng.below(choices.size)]) }
 
 // A film in which the rules often get in each other's way, with hours around the clock.
 pub fn awkward_text(seed: Int, scenes: Int, days: Day) -> Text {
-  var rng = random.new(seed)
+  var rng = random.new(seed), make_up_rng = random.stream(seed, 2)
   var settings = """
     film Awkward
     days: {days}
@@ -78,6 +85,10 @@ pub fn awkward_text(seed: Int, scenes: Int, days: Day) -> Text {
   var text = ""
   for name in ["A", "B", "C"] {
     text.add("actor {name}\nrate: {one_of(edit rng, ["0", "62.50", "100", "250"])}\n")
+    if make_up_rng.chance(0.3) {
+      text.add("make-up: {one_of(edit make_up_rng, ["30m", "1h30m", "6h", "24h"])}\n")
+    }
+
     text.add("place {name}\n")
     if rng.chance(0.3) {
       text.add("days: {rng.between(1, days)}, {rng.between(1, days)}\n")

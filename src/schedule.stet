@@ -63,6 +63,7 @@ spec fn is_possible(film: Film, shot: Shot) -> Bool {
   shot.end == shot.start + scene.length
     and shot.day <= calendar.days
     and not calendar.days_off.has(shot.day)
+    and (every actor in scene.cast { Int(actor) < film.actors.size })
     and is_within_loan(calendar, place, shot)
     and calendar.hours.from <= shot.start
     and shot.end <= calendar.hours.from + calendar.hours.length
@@ -132,13 +133,15 @@ spec fn changes_respected(film: Film, shots: [Shot]) -> Bool {
   }
 }
 
+// An actor's rest is over before their make-up begins.
 spec fn actors_rested(film: Film, shots: [Shot]) -> Bool {
   every first in shots {
     every second in shots {
       every actor: ActorId {
         is_in_both = acts_in(film, actor, first) and acts_in(film, actor, second)
         if first.day < second.day and is_new(film, second) and is_in_both {
-          time_between(first, second) >= film.rest
+          film.actors.get(Int(actor)) is some(person)
+            and time_between(first, second) - person.make_up >= film.rest
         }
       }
     }
@@ -294,6 +297,7 @@ fn can_be_shot(film: Film, shot: Shot) -> Bool {
   place = film.places.get(Int(scene.place)) else return false
   shot.end - shot.start == scene.length
     and calendar.is_shooting_day(shot.day)
+    and scene.cast.all(actor => Int(actor) < film.actors.size)
     and place.is_lent_on(shot.day + calendar.loan_offset(place.hours, shot.start))
     and calendar.hours.from <= shot.start
     and shot.end <= calendar.hours.end()
@@ -360,12 +364,15 @@ fn breaks_change(film: Film, shots: [Shot]) -> Bool {
 fn cuts_rest(film: Film, shots: [Shot]) -> Bool {
   claim result == not actors_rested(film, shots)
 
+  longest_turnaround = film.rest + (film.actors.map(actor => actor.make_up).max() else 0)
   for first in shots {
     for second in shots {
-      if first.day >= second.day or gap(first, second) >= film.rest { continue }
+      if first.day >= second.day or gap(first, second) >= longest_turnaround { continue }
       if film.calendar.is_over(second.day) { continue }
       cast = film.scenes[first.scene].cast
-      if film.scenes[second.scene].cast.any(actor => cast.has(actor)) { return true }
+      for actor in film.scenes[second.scene].cast {
+        if cast.has(actor) and gap(first, second) < film.turnaround(actor) { return true }
+      }
     }
   }
 

@@ -1,5 +1,5 @@
 import ./clock
-import ./samples { begun, haircut, shot }
+import ./samples { begun, haircut, shot, with_make_up }
 
 // With no rest for the crew, the actors' own rest shows.
 fn broken_rule(shots: [Shot], crew_rest: clock.Minutes = 0) -> BrokenRule? {
@@ -31,6 +31,8 @@ test "a scene is refused outside its days, hours or light, or if it's cut short"
 
 // The film has only four scenes.
 expect broken_rule([shot(5, 1, "09:00-10:00")]) == :impossible_time
+
+expect approve(Film { ..haircut(), actors: [] }, [shot(4, 1, "09:00-10:00")]) fails :impossible_time
 
 expect broken_rule([shot(4, 1, "09:00-10:00"), shot(4, 2, "09:00-10:00")]) == :repeated
 
@@ -119,6 +121,19 @@ test "both rests run from the recorded times" {
   long_hair = shot(1, 2, "09:30-11:30")
   expect broken_after_record(film, [long_hair, shot(2, 2, "13:29-14:29")]) == :rest
   expect broken_after_record(film, [long_hair, shot(2, 2, "13:30-14:30")]) is none
+}
+
+test "an actor's rest is over before their own make-up, after a planned day or a recorded one" {
+  night = [shot(1, 1, "16:00-18:00"), shot(2, 1, "19:00-20:00")]
+  film = with_make_up(each(haircut(), begun(1, night)), mara: 5 * 60, jon: 90)
+  planned = night[film.record.size..]
+  expect broken_after_record(film, planned + [shot(4, 2, "09:29-10:29")]) == :rest
+  expect broken_after_record(film, planned + [shot(4, 2, "09:30-10:30")]) is none
+}
+
+test "the record needn't have left time for make-up" {
+  film = begun(2, [shot(1, 1, "16:00-18:00"), shot(2, 2, "07:00-08:00")])
+  expect broken_after_record(with_make_up(film, mara: 24 * 60), []) is none
 }
 
 test "a new scene needs time to move from the last recorded place, and no other" {
