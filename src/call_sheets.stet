@@ -1,7 +1,8 @@
 // The sheet for each day: what's shot when, and when each actor is needed.
 import time
+import ./calls
 import ./clock { range_text, time_text }
-import ./film { ActorId, Calendar, Day, Film, Scene, Shot }
+import ./film { Calendar, Day, Film, Scene, Shot }
 import ./layout
 import ./schedule { Schedule }
 
@@ -37,20 +38,28 @@ fn running_order(film: Film, shots: [Shot]) -> Text {
   layout.columns(rows)
 }
 
-fn cast_calls(film: Film, shots: [Shot]) -> Text {
-  var rows: List<List<Text>> = [["Actor", "Call", "Wrap", "Scenes"]]
-  for id: ActorId, actor in film.actors {
-    own = shots.filter(shot => film.scenes[shot.scene].cast.has(id))
-    if own.is_empty() { continue }
+fn cast_calls(schedule: Schedule, day: Day) -> Text {
+  film = schedule.film
+  called = calls.on_day(schedule, day)
+  if called.is_empty() { return "" }
+
+  var rows: List<List<Text>> = [["Actor", "Call", "On set", "Wrap", "Scenes"]]
+  for call in called {
     rows.push([
-      actor.name,
-      time_text(own[0].start),
-      time_text(own[own.size - 1].end),
-      film.labels(own.map(shot => shot.scene)),
+      film.actors[call.actor].name,
+      time_text(call.time),
+      time_text(call.on_set),
+      time_text(call.wrap),
+      film.labels(call.scenes),
     ])
   }
 
-  if rows.size == 1 { "" } else { "\n{layout.columns(rows)}" }
+  // With no make-up, "On set" would only repeat "Call".
+  if called.all(call => call.time == call.on_set) {
+    for edit row in rows { _ = row.remove(2) }
+  }
+
+  "\n{layout.columns(rows)}"
 }
 
 // Warns of the day's one-way changes, since there can be no retakes after them.
@@ -93,7 +102,7 @@ fn call_sheet(schedule: Schedule, day: Day) -> Text {
     text.add(" Move from {place_name(film, previous)} before the call.")
   }
 
-  "{text}\n\n{running_order(film, shots)}{cast_calls(film, shots)}{warnings(film, shots)}"
+  "{text}\n\n{running_order(film, shots)}{cast_calls(schedule, day)}{warnings(film, shots)}"
 }
 
 pub fn all_days(schedule: Schedule) -> Text {

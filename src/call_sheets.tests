@@ -1,4 +1,4 @@
-import ./samples { begun, haircut, shot }
+import ./samples { begun, haircut, shot, with_make_up }
 import ./schedule { approve }
 
 test "each day has a sheet, with its moves, calls and one-way changes" {
@@ -66,4 +66,35 @@ test "a day that's over lists its scenes in the order shot, even on a day off" {
   schedule = approve(film, film.record + [shot(2, 4, "07:00-08:00")])
   expect call_sheet(schedule, 3) == "DAY 3, Wed 3 Mar 2027: shot 4, 1\n"
   expect call_sheet(schedule, 4).contains(" Move from Pier before the call.\n")
+}
+
+test "make-up brings an actor's call forward, once a day, and nothing else on the sheet" {
+  shots = [shot(1, 1, "16:00-18:00"), shot(2, 1, "19:00-20:00"), shot(3, 1, "22:00-01:00")]
+  plain = approve(haircut(), shots)
+  calls_table = """
+
+      Actor  Call   On set  Wrap     Scenes
+      Mara   14:30  16:00   01:00+1  1, 2, 3
+      Jon    19:00  19:00   20:00    2
+
+    """
+  expect all_days(approve(with_make_up(haircut(), mara: 90), shots))
+    == all_days(plain).replace(cast_calls(plain, 1), calls_table)
+}
+
+test "a day has no column for the make-up of someone who isn't called" {
+  schedule = approve(with_make_up(haircut(), mara: 90), [shot(4, 1, "09:00-10:00")])
+  expect cast_calls(schedule, 1) == "\n  Actor  Call   Wrap   Scenes\n  Jon    09:00  10:00  4\n"
+}
+
+test "make-up may cross either midnight" {
+  late = Shot { ..shot(2, 1, "00:30-01:30"), start: 24 * 60 + 30, end: 25 * 60 + 30 }
+  film = with_make_up(haircut(), mara: 24 * 60, jon: 45)
+  expect cast_calls(approve(film, [shot(1, 1, "16:00-18:00"), late]), 1) == """
+
+      Actor  Call     On set   Wrap     Scenes
+      Mara   16:00-1  16:00    01:30+1  1, 2
+      Jon    23:45    00:30+1  01:30+1  2
+
+    """
 }

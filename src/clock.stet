@@ -9,6 +9,9 @@ pub type Minutes = Int where 0 <= it <= minutes_per_day
 // Minutes since the midnight before a shooting day. A night shoot can run past the next midnight.
 pub type Time = Int where 0 <= it <= 2 * minutes_per_day
 
+// The same for an actor's call, which make-up can bring forward into the day before.
+pub type CallTime = Int where -minutes_per_day <= it <= 2 * minutes_per_day
+
 // A stretch of time that comes round every day, such as daylight. It may run past midnight.
 pub data Window { from: Minutes, length: Minutes }
 
@@ -59,7 +62,7 @@ pub fn parse_window(text: Str) -> Window? {
   Window { from, length: if from < to { to - from } else { to - from + minutes_per_day } }
 }
 
-// Reads a time as `time_text` shows it, such as 23:00 or 01:30+1.
+// Reads a scene's time as `time_text` shows it, such as 23:00 or 01:30+1.
 fn parse_shown_time(text: Str) -> Time? {
   (time_of_day, mark) = text.trim().cut('+')
   days = match mark {
@@ -97,10 +100,12 @@ pub fn parse_length(text: Str) -> Minutes? {
   Minutes.of(micros / 1m.micros())
 }
 
-// Shows a time after midnight as 01:30+1.
-pub fn time_text(at: Time) -> Text {
-  next_day = if at >= minutes_per_day { "+{at / minutes_per_day}" } else { "" }
-  "{(at / 60 % 24).zero_pad(2)}:{(at % 60).zero_pad(2)}{next_day}"
+// Shows a time after the day's end as 01:30+1, and one before its start as 23:30-1.
+pub fn time_text(at: CallTime) -> Text {
+  days = at.floor_div(minutes_per_day)
+  minute = at.floor_mod(minutes_per_day)
+  mark = if days > 0 { "+{days}" } else if days < 0 { "{days}" } else { "" }
+  "{(minute / 60).zero_pad(2)}:{(minute % 60).zero_pad(2)}{mark}"
 }
 
 pub fn range_text(from: Time, to: Time) -> Text { "{time_text(from)}-{time_text(to)}" }

@@ -34,6 +34,7 @@ test "a time has no mark but those that a call sheet could show" {
 
 // Without its mark, a call at midnight would read as one a whole day earlier.
 expect [0, 1439, 1440, 2880].map(at => time_text(at)) == ["00:00", "23:59", "00:00+1", "00:00+2"]
+expect [-1440, -30, -1].map(at => time_text(at)) == ["00:00-1", "23:30-1", "23:59-1"]
 
 test "a window covers a scene if it's open in each of its minutes" (
   window: Window,
