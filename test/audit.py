@@ -43,7 +43,7 @@ def usual_film(seed, days, scene_count):
     return Record(
         days=days, off=[4], hours=(6 * 60, 26 * 60), daylight=(7 * 60, 18 * 60),
         longest_day=11 * 60, rest=12 * 60, move_time=45, move_cost=Decimal(70),
-        rates=rates, places=places, scenes=scenes, crew_rest=None, done=0, record={},
+        rates=rates, places=places, scenes=scenes, crew_rest=None, done=0, record={}, make_up={},
     )
 
 
@@ -79,7 +79,7 @@ def varied_film(seed):
         daylight=rng.choice([(rng.randint(240, 540), rng.randint(900, 1320)), window(6 * 60)]),
         longest_day=rng.randint(5 * 60, DAY), rest=rng.randint(8 * 60, DAY),
         move_time=rng.randint(0, 120), move_cost=Decimal(rng.choice(["0", "12.34", "500"])),
-        rates=rates, places=places, scenes=scenes, done=0, record={},
+        rates=rates, places=places, scenes=scenes, done=0, record={}, make_up={},
         # The crew's rest hides the actors' unless it's shorter, so often there's none.
         crew_rest=rng.choice([0, None, rng.randint(0, DAY)]),
     )
@@ -106,6 +106,14 @@ def begun(film, seed, done):
     return film
 
 
+def with_make_up(film, seed):
+    """Gives half of a film's actors a make-up line."""
+    rng = random.Random(seed)
+    for actor in rng.sample(sorted(film.rates), 4):
+        film.make_up[actor] = rng.choice([0, 45, rng.randint(1, 3 * 60), rng.randint(1, DAY), DAY])
+    return film
+
+
 def file_text(film):
     def listed(items):
         return ", ".join(map(str, items))
@@ -121,7 +129,9 @@ def file_text(film):
     text += f"move time: {film.move_time}m\nmove cost: {film.move_cost}\n"
     text += "" if film.crew_rest is None else f"crew rest: {film.crew_rest}m\n"
     text += f"done: {film.done}\n" if film.done else ""
-    text += "".join(f"actor {name}\nrate: {rate}\n" for name, rate in film.rates.items())
+    for name, rate in film.rates.items():
+        text += f"actor {name}\nrate: {rate}\n"
+        text += f"make-up: {film.make_up[name]}m\n" if name in film.make_up else ""
     for name, place in film.places.items():
         text += f"place {name}\nhours: {hours(place.hours)}\n"
         text += "" if place.days is None else f"days: {listed(place.days)}\n"
@@ -154,10 +164,23 @@ def is_lent(film, place, day, start, end):
     return any(midnight + opens <= start and end <= midnight + closes for midnight in midnights)
 
 
+def audit_calls(film, on_set, sheet):
+    """`on_set` has the start of each actor's first scene that day, and the end of their last."""
+    has_make_up = any(film.make_up.get(actor, 0) > 0 for actor in on_set)
+    assert ("On set" in sheet) == has_make_up
+    rows = re.findall(r"^  (Actor\d) (.*)", sheet, re.M)
+    assert [actor for actor, _ in rows] == sorted(on_set)
+    for actor, row in rows:
+        start, wrap = on_set[actor]
+        call = start - film.make_up.get(actor, 0)
+        times = [minutes(cell) for cell in row.split() if ":" in cell]
+        assert times == ([call, start, wrap] if has_make_up else [call, wrap])
+
+
 def audit_day(film, day, sheet):
     """Returns the day's scenes in order, each with its start and end."""
     rows = re.findall(rf"^  ({TIME})-({TIME}) +(\d+) ", sheet, re.M)
-    calls, previous = {}, None
+    on_set, previous = {}, None
     for start, end, label in rows:
         start, end, scene = minutes(start), minutes(end), film.scenes[label]
         place = film.places[scene.place]
@@ -171,10 +194,9 @@ def audit_day(film, day, sheet):
             assert start >= previous[0] + (film.move_time if previous[1] != scene.place else 0)
         previous = (end, scene.place)
         for actor in scene.cast:
-            calls[actor] = (calls.get(actor, (start,))[0], end)
+            on_set[actor] = (on_set.get(actor, (start,))[0], end)
 
-    printed = re.findall(rf"^  (Actor\d) +({TIME}) +({TIME})", sheet, re.M)
-    assert {actor: (minutes(call), minutes(wrap)) for actor, call, wrap in printed} == calls
+    audit_calls(film, on_set, sheet)
     crew = [tuple(map(minutes, times)) for times in re.findall(rf"Call ({TIME}), wrap ({TIME})", sheet)]
     assert crew == ([(minutes(rows[0][0]), minutes(rows[-1][1]))] if rows else [])
     return [(label, minutes(start), minutes(end)) for start, end, label in rows]
@@ -239,7 +261,8 @@ def audit(film):
             scene, start = film.scenes[label], day * DAY + start
             if is_new:
                 assert start >= crew_rested_at
-                assert all(start >= rested_at.get(actor, 0) for actor in scene.cast)
+                for actor in scene.cast:
+                    assert start - film.make_up.get(actor, 0) >= rested_at.get(actor, 0)
                 assert start >= wrap + (film.move_time if last_place not in (None, scene.place) else 0)
             order.append(label)
             last_place, wrap = scene.place, day * DAY + end
@@ -262,6 +285,7 @@ assert audit(usual_film(seed=1, days=10, scene_count=35)) == 0
 assert audit(usual_film(seed=2, days=7, scene_count=50)) > 0
 audit(usual_film(seed=3, days=999, scene_count=2000))  # the most days that a file may give
 audit(begun(usual_film(seed=3, days=999, scene_count=2000), seed=3, done=500))
+audit(with_make_up(usual_film(seed=3, days=999, scene_count=2000), seed=3))
 
 # Shooting nothing would keep every rule, so most of these scenes have to fit.
 scenes = left_out = 0
@@ -278,6 +302,15 @@ for seed in range(60, 120):
     print(f"begun film {seed}", flush=True)
     film = varied_film(seed)
     film = begun(film, seed, done=1 + seed % (film.days // 2))
+    unshot += len(film.scenes) - len(film.record)
+    left_out += audit(film)
+assert 0 < left_out < unshot * 2 / 3, f"{left_out} of {unshot} unshot scenes were left out"
+
+# And when actors need make-up. Every other one of these shoots has begun.
+unshot = left_out = 0
+for seed in range(120, 180):
+    print(f"film {seed}, with make-up", flush=True)
+    film = with_make_up(begun(varied_film(seed), seed, done=seed % 2), seed)
     unshot += len(film.scenes) - len(film.record)
     left_out += audit(film)
 assert 0 < left_out < unshot * 2 / 3, f"{left_out} of {unshot} unshot scenes were left out"
