@@ -362,6 +362,7 @@ fn breaks_change(film: Film, shots: [Shot]) -> Bool {
 }
 
 fn cuts_rest(film: Film, shots: [Shot]) -> Bool {
+  proved require all_possible(film, shots)
   claim result == not actors_rested(film, shots)
 
   longest_turnaround = film.rest + (film.actors.map(actor => actor.make_up).max() else 0)
