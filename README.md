@@ -50,12 +50,13 @@ with `#` is a comment. A line in **bold** is required.
 | | done | how many days are over, from 0 to `days`; they get nothing new | 0 |
 | | off | days with no shooting, such as `6-7` | none |
 | | start | the date of day 1, such as `2027-04-12` | no dates |
-| | hours | earliest call to latest wrap; `14:00-02:00` runs past midnight | 07:00-23:00 |
-| | longest day | from a day's first call to its wrap | 12h |
-| | rest | from an actor's wrap to their next day's call | 12h |
+| | hours | the crew's earliest call to its latest wrap; `14:00-02:00` runs past midnight | 07:00-23:00 |
+| | longest day | from the start of a day's first scene to its wrap | 12h |
+| | rest | from an actor's wrap to their next day's call, which is before any make-up | 12h |
 | | crew rest | from a day's wrap to the next call, whoever is in the scenes; `0m` for none | same as `rest` |
 | | move time | how long a change of place takes; overnight, it's made within the rest | 1h |
 | `actor` | **rate** | the pay for a day, such as `87.50` or `0` | |
+| | make-up | how long they're called before their first scene of a day, such as `1h30m`, up to `24h` | 0m |
 | `place` | days | the days that it's lent, such as `1-3, 7` | all |
 | | hours | the hours that it's lent; `18:00-09:00` lasts into the morning after each day | all |
 | `scene` | **place** | | |
@@ -71,6 +72,22 @@ Write times by the 24-hour clock, with two digits, as in `09:00-17:00`. A range 
 its hours are from 1 to 12 and at least one has a single digit, such as `9:00-5:00`, `09:00-5:00` or
 `6:00-11:00`. Any other is read by the 24-hour clock, such as `7:00-18:30` or `23:00-2:00`. So the
 rule can't catch every slip: `11:00-10:00` still means 23 hours.
+
+## Make-up
+
+With `make-up: 1h30m` below `actor Mara`, the sheets for her days also say when each actor is on set:
+
+    Actor  Call   On set  Wrap   Scenes
+    Mara   05:30  07:00   09:00  1
+    Jon    07:00  07:00   09:00  1
+
+Make-up is done away from the set, without the crew, and isn't paid. So it may begin before the working
+hours, and the call at the top of the sheet is still the start of the first scene. A call before
+midnight is printed like `23:30-1`, and adds no paid day.
+
+Make-up isn't rest. If Mara wraps at 21:00 with 12 hours' rest, she's called no earlier than 09:00, and
+is on set from 10:30. So adding make-up can move a scene later or to another day, which may cost more,
+or leave no room for it.
 
 ## Once the shoot has begun
 
@@ -109,7 +126,8 @@ If it does, try `--effort` or another `--seed`.
 - no scene is shot twice, and no two overlap;
 - a change is planned only after every scene that needs the thing intact, and no such scene follows a
   recorded change. A scene that needs it changed comes only after the change;
-- before each new day, the crew has its full rest, and every actor has theirs, also from the record;
+- before each new day, the crew has its full rest, and every actor has theirs before their make-up
+  begins, also from the record;
 - each new scene has its full length, in its light, in working hours and while its place is lent;
 - there's time to move to each new scene, and no new day is too long.
 
@@ -126,6 +144,8 @@ would stop with an error and print no plan.
 - Each recorded scene is there once, on its day and at its times.
 - Once a day has wrapped, nothing new is shot until the crew's rest is over. No new scene starts
   within its actors' rest after a recorded one.
+- Just the actors who work on a day are called, once each, and exactly their make-up time before their
+  first scene. No call for a new day comes before that actor's rest is over.
 - The scenes that don't fit are exactly those that aren't shot, each once.
 - An actor's paid days are exactly those from their first to their last, recorded or planned, and
   each is rightly counted as working or waiting. Their pay is those days times their rate, and nothing
@@ -139,7 +159,8 @@ which checks what the built program prints against the rules, with none of its c
 - The film has as many scenes as the file has `scene` blocks. Each name in a `before` or `after` line
   ties that scene to the one that `makes` the change. This starts from the file as split into blocks,
   lines and names. The splitting is only tested, and so is the rest of reading: the settings, rates,
-  places and casts, the scenes' order, that no tie is made up, and the refusal of other bad files.
+  make-up times, places and casts, the scenes' order, that no tie is made up, and the refusal of other
+  bad files.
 - The record has a shot for each `shot` line, and none that no line gives. Each is on a day that's
   over, and ends after it starts. Reading a line's day and times is only tested. So are the record's
   order, and that the reader refuses just the records that the check would.
