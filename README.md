@@ -121,18 +121,24 @@ If it does, try `--effort` or another `--seed`.
 
 ## What's sure
 
-**Checked on every run,** before anything is printed, against the film as it was read:
+All of this is about the film as the program read it. Most of the reading is only tested, so a line
+that was misread or missed can still give a wrong plan. The record means the file's `shot` lines, and a
+new scene is one that's still to be shot.
+
+**Checked on every run,** before anything is printed:
 - the plan begins with the record, unchanged, and has nothing else on a day that's over;
 - no scene is shot twice, and no two overlap;
 - a change is planned only after every scene that needs the thing intact, and no such scene follows a
   recorded change. A scene that needs it changed comes only after the change;
 - before each new day, the crew has its full rest, and every actor has theirs before their make-up
   begins, also from the record;
-- each new scene has its full length, in its light, in working hours and while its place is lent;
-- there's time to move to each new scene, and no new day is too long.
+- each new scene has its full length, in its light, in the working hours of a shooting day and while
+  its place is lent;
+- there's time to move to each new scene, and no new day is too long from its first scene to its wrap.
 
 Here a day runs to the end of its working hours, even past midnight, and always has 24 hours. NOTES.md
-says what that means for days off, for a place's days and for the night when the clocks change.
+says what that means for days off, for a place's days and for the night when the clocks change. Make-up
+is held only to the actor's rest, so by the clock a call may fall on a day off or a day that's over.
 
 The check is proved to accept every plan that keeps these rules, to refuse every other, and never to
 crash or hang. That the planner's plans do keep them is only tested. If one didn't, the command
@@ -144,33 +150,35 @@ would stop with an error and print no plan.
 - Each recorded scene is there once, on its day and at its times.
 - Once a day has wrapped, nothing new is shot until the crew's rest is over. No new scene starts
   within its actors' rest after a recorded one.
-- Just the actors who work on a day are called, once each, and exactly their make-up time before their
-  first scene. No call for a new day comes before that actor's rest is over.
+- Each actor who works on a day is called once, exactly their make-up time before their first scene,
+  and nobody else is called. No call for a new day comes before that actor's rest is over.
 - The scenes that don't fit are exactly those that aren't shot, each once.
 - An actor's paid days are exactly those from their first to their last, recorded or planned, and
   each is rightly counted as working or waiting. Their pay is those days times their rate, and nothing
   if they have no scene.
 - The total is everyone's pay, plus the move cost for each change of place.
 
-These proofs stop at the figures. Turning them into text is only tested, in part by test/audit.py,
-which checks what the built program prints against the rules, with none of its code.
+Printing all this is only tested, and so are the wrap time and the list of scenes beside each actor's
+call. One of those tests, test/audit.py, checks the printed plans against the rules, with none of the
+program's code.
 
-**Proved** on the way to the plan:
-- The film has as many scenes as the file has `scene` blocks. Each name in a `before` or `after` line
-  ties that scene to the one that `makes` the change. This starts from the file as split into blocks,
-  lines and names. The splitting is only tested, and so is the rest of reading: the settings, rates,
-  make-up times, places and casts, the scenes' order, that no tie is made up, and the refusal of other
-  bad files.
-- The record has a shot for each `shot` line, and none that no line gives. Each is on a day that's
-  over, and ends after it starts. Reading a line's day and times is only tested. So are the record's
-  order, and that the reader refuses just the records that the check would.
-- No film is read whose daylight, working hours, place's hours or recorded times were judged to be
-  possibly by the twelve-hour clock. That judgment is only tested: on every way to write a range's two
-  hours, and for recorded times on a few examples.
-- The search is given `--seed` and `--effort`, and its plan goes through the step that closes a day's
-  gaps before it's checked. What the search and that step do is only tested.
+**Proved** of any file that's accepted, once it has been split into blocks, lines and names:
+- The film has as many scenes as the file has `scene` blocks.
+- If a scene `makes` a change, every scene that names it in `before` or `after` is tied to that scene.
+  That a misspelled change is refused, and that no tie is made up, is only tested.
+- The record has a shot for each `shot` line, and no others. Each is on a day that's over, and ends
+  after it starts.
+- The daylight, the working hours, each place's hours and the recorded times have all passed the test
+  for twelve-hour ranges, such as `9:00-5:00`. That it catches the right ranges is only tested.
+
+The rest of reading is only tested: the splitting itself, the settings, rates, make-up times, places,
+scenes' details and recorded days and times, the order of the scenes and the record, and that good files
+are accepted and other bad ones refused.
+
+It's also proved that the search is given `--seed` and `--effort`, and that its plan goes through the
+step that cuts waiting within a day. What those two do is only tested.
 
 **Only tested,** besides: the exit codes, the reasons why scenes don't fit, how plans are ranked, and
 that the search finds a good plan. On 60 three-scene films, and on 150 more with some days done, it
-matches a trial of every plan, ties included. On real ones, a cheaper plan may exist, and "no room was
-found" doesn't prove that there's none.
+matches a trial of every plan, ties included. On other films, even small ones, a plan may exist that
+costs less or finishes sooner, and "no room was found" doesn't prove that there's none.
