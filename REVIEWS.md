@@ -82,3 +82,87 @@ README.md or NOTES.md names each of these gaps. Each was seen, and none gives a 
   18:00-20:00. Should so long a range get a warning?
 - **A night shoot runs into a day off, and past a loan.** With `hours: 18:00-11:00`, `off: 2` and a place
   lent on day 1 alone, a day scene is shot there at 07:00+1. The owner has already chosen to keep this.
+
+## 2027-01-07, a second look, of f66b055
+
+The code is the same as above, so all that was found there is still open, and isn't repeated.
+
+### What was tried
+All of it was on the built program, which never panicked.
+- About 900 films built from a known plan, of 9 to 30 days and up to 150 scenes, mostly with full days
+  and loans around a change. Those that lost scenes are the first gap below.
+- The same film on 1, 2 and 4 cores (same plan), the example on six seeds (same cost), and extreme
+  values of `--seed` and `--effort`.
+- Other kinds of line break, comments at the end of a line, and Persian, Chinese and Turkish names.
+- No scenes, every day off, polar daylight, year 0000, and the gaps in NOTES.md that weren't tried above.
+
+### Bugs
+
+**1. A line after a soft return or a lone CR is lost without warning, so a haircut can come too soon.**
+This is rare: it takes pasted text or mixed line endings, and an editor that shows them as new lines.
+Here `<LS>` stands for the line separator U+2028, which is the only break between those two lines.
+
+    film T
+      days: 3
+      daylight: 07:00-18:00
+      move cost: 50
+    place P
+      days: 3
+    place Q
+      days: 1
+    scene 1: Long hair<LS>
+      before: haircut
+      place: P
+      length: 2h
+    scene 2
+      place: Q
+      length: 1h
+      makes: haircut
+
+- Right answer: exit 2, naming line 9, or else the plan that a plain line break gives, which leaves the
+  haircut out and exits 1. SPEC.md says that scenes needing something intact come before the change.
+- What it did: exit 0, with the haircut on day 1 and the long hair on day 3. The only trace is that the
+  scene's title is printed with `before: haircut` in it.
+- After a comment there's no trace at all. Put `# only on Wednesday` under `place P`, ended by a lone CR
+  or by U+2028, and then `days: 3`. A scene at P is booked on day 1, with exit 0.
+
+**2. A Turkish name in capitals isn't recognized.** This is minor, since the file is refused plainly.
+- Input: `actor Işık`, and a scene with `cast: IŞIK`.
+- Right answer: a plan, since README.md says that the case of names doesn't matter.
+- What it did: exit 2, with `cast: there's no "actor IŞIK" in the file`.
+
+### For the owner to decide
+README.md or NOTES.md names each of these gaps. Each was seen.
+
+**A change and all that's after it can be left out, with days empty, though every scene fits.** This
+matters more than the bugs above. README.md says that "no room was found" proves nothing, but not that
+a quarter of the film may hang on it. This writes a nine-day film of 90 one-hour scenes:
+
+    awk 'BEGIN {
+      print "film T\n days: 9\n daylight: 07:00-18:00\n move cost: 50"
+      print "place P1\nplace P2\nplace P3\nplace P4\n days: 4\nplace P5\nplace P6"
+      for (n = 1; n <= 90; n++) {
+        print "scene " n "\n place: P" (int((n - 1) / 10) % 6 + 1) "\n length: 1h"
+        if (n % 2 == 0) print (n < 40 ? " before" : n == 40 ? " makes" : " after") ": haircut"
+      }
+    }'
+
+- They all fit in the file's own order, ten a day, with one place a day and two hours to spare.
+- The program fits 64 of 90 and leaves days 8 and 9 empty. Of the haircut it says "no room was found for
+  its 1h". It's the same with `--effort 10`, and with 8 of the seeds from 1 to 10.
+- It fits all 90 with `--seed 3`, with `--effort 50`, or if each place is lent on fewer days (just those
+  of that plan). The printed plan doesn't suggest trying another seed or more effort.
+- It's rare in nine-day films of up to 60 scenes, and grows with size. Of 12 nine-day films of about 95
+  scenes and four changes, 2 lost scenes. Of 12 thirty-day films of about 140 scenes and ten-hour days,
+  11 did: up to 56 of 150, with 4 to 11 days empty.
+- Should the search do better here, or should the plan at least say to try again?
+
+None of these smaller ones gives a warning either:
+- **A dot in a price or a length is always a decimal point.** `rate: 1.500` pays 1.50 a day, and
+  `length: 1.30h` books 78 minutes. Should a price with three digits after the dot be refused?
+- **A night scene before dawn can mean hours of waiting.** With `hours: 05:00-23:00`, give one actor an
+  hour by day and an hour by night at P, and an hour at Q, which is lent 14:00-17:00. They were called at
+  06:00 and waited from 07:00 to 12:00, where 15:00-19:00 costs the same. The owner has chosen to keep this.
+- **The night when the clocks go forward is an hour short of rest.** With `start: 2027-03-27` and two
+  12h scenes, the wrap is at 19:00 and the call at 07:00, which is 11 hours in most of Europe. The owner
+  has chosen to keep this too.
