@@ -1015,6 +1015,28 @@ test "make-up never cuts into an actor's rest, even to fit a scene in" with scen
   })
 }
 
+test "a rate of 1.500 isn't taken for one and a half" with scenarios {
+  with_tool(() => {
+    result = run_command("-", input: """
+      film Crowns
+        days: 1
+        daylight: 07:00-18:00
+        move cost: 50
+      actor Mara
+        rate: 1.500
+      place Cafe
+      scene 1
+        place: Cafe
+        length: 2h
+        cast: Mara
+      """)
+    expect result == refusal(
+      "line 6: rate: expected an amount with at most two digits after the dot, such as 1500 or "
+        + "87.50, but found \"1.500\""
+    )
+  })
+}
+
 // Each scene fills a day. The first draft makes Mara wait, and many orders are equally cheap.
 fn film_with_ties() -> Text {
   var text = "film Ties\ndays: 4\ndaylight: 07:00-18:00\nmove cost: 0\n"
