@@ -1,7 +1,7 @@
 import random { Rng }
 import time
 import ./arbitrary { any_film, with_record }
-import ./film { Change }
+import ./film { Change, Money }
 
 const settings = "film Ferry\ndays: 9\ndaylight: 07:00-18:00\nmove cost: 80\n"
 
@@ -125,6 +125,26 @@ test "a mistake is reported with its line" {
 test "a rate is whole cents, and never rounded" {
   rate = each("-1", "1.005", "1000000000.01", "1,50", "$5", "")
   expect mistake_in("actor Mara\nrate: {rate}").starts_with("6: rate: expected an amount")
+}
+
+// A film with a price on line 5, as its move cost or as an actor's rate.
+fn read_price(key: Str, price: Str) -> Money {
+  start = "film Ferry\ndays: 9\ndaylight: 07:00-18:00\n\n"
+  match key {
+    "move cost" => read_film("{start}move cost: {price}").move_cost
+    else => read_film("actor Mara\n\n\n\nrate: {price}\n{settings}").actors[0].rate
+  }
+}
+
+test "any price is read as it's written, unless its dot may mark thousands" (whole: u16, part: u8) {
+  key = each("rate", "move cost")
+  digits = "{(part % 100).zero_pad(2)}{each("0000", "5000")}"[..each(0..=6)]
+  price = "{whole}.{digits}{each("", "e0")}"
+  if digits.size > 2 {
+    expect read_price(key, price) fails Mistake { line: 5, .. }
+  } else {
+    expect read_price(key, price).text() == "{whole}.{digits.pad_end(2, '0')}"
+  }
 }
 
 test "the limits themselves are allowed" {
