@@ -21,6 +21,7 @@ None.
    a day that's over.
 9. On every call sheet, each actor's call is exactly their make-up time before their first scene of
    that day.
+10. A slip like `rate: 1.500` never yields a plan.
 
 ## Other rules
 - Both rests go by the clock, also after a wrap past midnight, and exactly that long is enough. They
@@ -56,9 +57,8 @@ None.
   when the clocks go forward, add an hour to each rest.
 - A file is refused, with a line number, if it has an unknown or repeated name or line, a change
   that no scene makes or that two do, or changes that go in a circle.
-- Prices are in whole cents, up to 1,000,000,000, with no currency, and `1.500` is one and a half.
-  Lengths are whole minutes, up to 24h. A file is refused if its cost could pass what can be counted,
-  about 92,000 trillion.
+- Prices are in whole cents, up to 1,000,000,000, with no currency. Lengths are whole minutes, up to
+  24h. A file is refused if its cost could pass what can be counted, about 92,000 trillion.
 - The record is fact, whatever rules on length, light, hours, loans, days off, the longest day, move
   time or rest it broke. Pay, moves and the ranking of plans cover the whole shoot, with the record.
 - The first new scene needs time to move from the last recorded scene's place, and from no earlier one.

@@ -73,6 +73,10 @@ its hours are from 1 to 12 and at least one has a single digit, such as `9:00-5:
 `6:00-11:00`. Any other is read by the 24-hour clock, such as `7:00-18:30` or `23:00-2:00`. So the
 rule can't catch every slip: `11:00-10:00` still means 23 hours.
 
+A dot is always a decimal point. Write fifteen hundred as `1500`: a rate or a move cost with more than
+two digits after the dot, such as `1.500`, is refused. Lengths have no such check, so beware that
+`1.30h` is 78 minutes. An hour and a half is `1h30m` or `1.5h`.
+
 ## Make-up
 
 With `make-up: 1h30m` below `actor Mara`, the sheets for her days also say when each actor is on set:

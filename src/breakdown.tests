@@ -147,6 +147,10 @@ test "any price is read as it's written, unless its dot may mark thousands" (who
   }
 }
 
+expect read_price("rate", "1500") == 1500
+expect read_film(settings + "rest: 1.30h").rest == 78
+expect read_film(settings + "rest: 1.500h").rest == 90
+
 test "the limits themselves are allowed" {
   expect mistake_in("actor Mara\nrate: 1000000000") == "no mistake"
   expect mistake_in("start: 9999-12-23") == "no mistake"

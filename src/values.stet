@@ -23,7 +23,17 @@ pub fn length(field: Field) -> Length {
   Length.of(minutes(field)) else fail field.expected("at least 1m")
 }
 
+fn digits_after_dot(text: Str) -> Int {
+  (_, some(rest)) = text.cut('.') else return 0
+  rest.bytes.find_where(byte => not byte.is_digit()) else rest.size
+}
+
 pub fn price(field: Field) -> Price {
+  // In many countries, 1.500 is fifteen hundred.
+  if digits_after_dot(field.value) > 2 {
+    fail field.expected("an amount with at most two digits after the dot, such as 1500 or 87.50")
+  }
+
   if Money.read(field.value) is some(amount) and 0 <= amount <= max_price { return amount }
   fail field.expected("an amount such as 150 or 87.50, up to {max_price}")
 }
