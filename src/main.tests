@@ -1037,6 +1037,68 @@ test "a rate of 1.500 isn't taken for one and a half" with scenarios {
   })
 }
 
+// A scene at a café, with these lines from line 6 on, below `place Cafe`.
+fn cafe(lines: Str) -> CommandResult {
+  run_command("-", input: """
+    film Cafe
+      days: 3
+      daylight: 07:00-18:00
+      move cost: 50
+    place Cafe
+      {lines}
+    scene 1
+      place: Cafe
+      length: 2h
+    """)
+}
+
+test "a mistyped line below a place isn't taken for another place" with scenarios {
+  with_tool(() => {
+    advice = "has a colon in its name, and no scene is set there; \"place\" takes days, hours"
+    slip = "place hours: 14:00-17:00"
+    expect cafe(slip) == refusal("line 6: {slip} {advice}")
+    expect cafe("{slip}\nplace Pier\n{slip}") == refusal("line 6: {slip} {advice}")
+    expect cafe("hours: 14:00-17:00\nplace owner: Mrs Kim\ndays: 3")
+      == refusal("line 7: place owner: Mrs Kim {advice}")
+  })
+}
+
+test "a place may have a colon if it's used, or be unused if it has none" with scenarios {
+  with_tool(() => {
+    result = run_command("-", input: """
+      film Kitchen
+        days: 2
+        daylight: 07:00-18:00
+        move cost: 50
+      place Spare
+      place Flat: kitchen
+        days: 2
+      scene 1
+        place: Flat: kitchen
+        length: 2h
+      """)
+    expect result.exit_code == 0 and result.stdout == """
+      Kitchen
+      1 of 1 scene in 1 shooting day
+
+      DAY 1: nothing to shoot
+
+      DAY 2
+        Call 07:00, wrap 09:00. Daylight 07:00-18:00.
+
+        Time         Scene  Place          Light  Cast
+        07:00-09:00  1      Flat: kitchen  any
+
+      COST
+        0 paid days, 0 of them waiting  0.00
+        0 moves at 50.00                0.00
+        Total                           0.00
+
+      """
+    expect cafe("place days 2-3") == cafe("")
+  })
+}
+
 // Each scene fills a day. The first draft makes Mara wait, and many orders are equally cheap.
 fn film_with_ties() -> Text {
   var text = "film Ties\ndays: 4\ndaylight: 07:00-18:00\nmove cost: 0\n"
