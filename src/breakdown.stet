@@ -118,6 +118,11 @@ spec fn has_twelve_hour(block: Block, key: Str) -> Bool {
   block.optional(key) is some(field) and clock.may_be_twelve_hour(field.value)
 }
 
+spec fn is_set_at(scene: Block, place: Block) -> Bool {
+  scene.optional("place") is some(field)
+    and unicode.name_key(field.value) == unicode.name_key(place.name)
+}
+
 pub fn read_film(text: Str) -> Film {
   claim if succeeds and blocks.split(text) returns found {
     listed = found.filter(each => each.kind == :scene)
@@ -133,6 +138,15 @@ pub fn read_film(text: Str) -> Film {
     every block in found {
       (if block.kind is :film | :place { not has_twelve_hour(block, "hours") })
         and (if block.kind == :film { not has_twelve_hour(block, "daylight") })
+    }
+  }
+
+  // A line like `place hours: 14:00-17:00` is never taken for a spare place.
+  claim if succeeds and blocks.split(text) returns found {
+    every place in found {
+      if place.kind == :place and place.name.has(':') {
+        any scene in found { scene.kind == :scene and is_set_at(scene, place) }
+      }
     }
   }
 

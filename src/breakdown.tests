@@ -379,3 +379,15 @@ test "any film reads back as it was written" (seed: u32, scenes: u8) {
   var rng = random.new(seed)
   expect read_film(file_text(film, edit rng)) == film
 }
+
+test "wherever a line is begun with a heading's word by mistake, the file is refused" (seed: u32) {
+  var rng = random.new(seed)
+  lines = file_text(any_film(seed, 3, 12), edit rng).lines().map(line => Text(line))
+  kind = each(Kind.all)
+  for at, line in lines {
+    if not line.has(':') or line.starts_with("scene") { continue }
+    var mistyped = copy lines
+    mistyped[at] = "{any_case(kind.name, edit rng)} {line}"
+    expect read_film(mistyped.join("\n")) fails Mistake { .. }
+  }
+}
