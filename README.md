@@ -77,6 +77,11 @@ A dot is always a decimal point. Write fifteen hundred as `1500`: a rate or a mo
 two digits after the dot, such as `1.500`, is refused. Lengths have no such check, so beware that
 `1.30h` is 78 minutes. An hour and a half is `1h30m` or `1.5h`.
 
+A line that begins with `place` and a name starts a new place. To catch a slip like
+`place hours: 14:00-17:00`, a place is refused if its name has a colon and no scene is set there.
+`place Flat: kitchen` is fine if a scene uses it, and so is an unused `place Spare`. So the rule can't
+catch a slip with no colon: `place days 2-3` still names a place, which takes the lines below it.
+
 ## Make-up
 
 With `make-up: 1h30m` below `actor Mara`, the sheets for her days also say when each actor is on set:

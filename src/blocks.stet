@@ -13,6 +13,8 @@ pub table Kind | keys: Str {
   scene        | "place, cast, length, light, before, makes, after, shot"
 }
 
+pub fn Kind.advice(self) -> Text { "\"{@name}\" takes {@keys}" }
+
 pub data Field { line: Int, key: Text, value: Text }
 pub data Block { line: Int, kind: Kind, name: Text, fields: List<Field> = [] }
 
@@ -41,7 +43,7 @@ pub fn Block.required(self, key: Str) -> Field {
 
 fn Block.add(edit self, take field: Field) {
   if not @kind.keys.split_text(", ").has(field.key) {
-    fail field.mistake("unknown here; \"{@kind.name}\" takes {@kind.keys}")
+    fail field.mistake("unknown here; {@kind.advice()}")
   }
 
   if @optional(field.key) is some(first) {

@@ -73,6 +73,34 @@ fn read_actor(block: Block) -> Actor {
   }
 }
 
+spec fn is_set_at(scene: Block, place: Block) -> Bool {
+  scene.optional("place") is some(field)
+    and unicode.name_key(field.value) == unicode.name_key(place.name)
+}
+
+fn place_key(scene: Block) -> Text? { unicode.name_key((try scene.optional("place")).value) }
+
+// A place needs no lines of its own, so nothing else shows that `place hours: 14:00-17:00` wasn't
+// meant as a heading.
+fn refuse_stray_places(places: [Block], scenes: [Block]) {
+  claim if succeeds {
+    every place in places {
+      if place.name.has(':') {
+        any scene in scenes { is_set_at(scene, place) }
+      }
+    }
+  }
+
+  used = scenes.map(place_key)
+  for place in places {
+    if place.name.has(':') and not used.has(unicode.name_key(place.name)) {
+      fail place.mistake(
+        "has a colon in its name, and no scene is set there; {place.kind.advice()}"
+      )
+    }
+  }
+}
+
 fn read_place(block: Block, days: Day) -> Place {
   claim if succeeds { not has_twelve_hour(block, "hours") }
 
@@ -118,11 +146,6 @@ spec fn has_twelve_hour(block: Block, key: Str) -> Bool {
   block.optional(key) is some(field) and clock.may_be_twelve_hour(field.value)
 }
 
-spec fn is_set_at(scene: Block, place: Block) -> Bool {
-  scene.optional("place") is some(field)
-    and unicode.name_key(field.value) == unicode.name_key(place.name)
-}
-
 pub fn read_film(text: Str) -> Film {
   claim if succeeds and blocks.split(text) returns found {
     listed = found.filter(each => each.kind == :scene)
@@ -159,6 +182,8 @@ pub fn read_film(text: Str) -> Film {
   }
 
   place_blocks = all.filter(each => each.kind == :place)
+  scenes = all.filter(each => each.kind == :scene)
+  refuse_stray_places(place_blocks, scenes)
   for at, block in place_blocks {
     invariant every done in place_blocks[..at] { not has_twelve_hour(done, "hours") }
 
@@ -166,7 +191,6 @@ pub fn read_film(text: Str) -> Film {
     film.places.push(read_place(block, film.calendar.days))
   }
 
-  scenes = all.filter(each => each.kind == :scene)
   var labels = Names { kind: :scene }
   for block in scenes {
     scene = read_scene(block, actors, places)
