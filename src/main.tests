@@ -1099,6 +1099,69 @@ test "a place may have a colon if it's used, or be unused if it has none" with s
   })
 }
 
+test "a line after a soft return still holds back the haircut" with scenarios {
+  with_tool(() => {
+    result = run_command("-", input: """
+      film The Haircut
+        days: 3
+        daylight: 07:00-18:00
+        move cost: 50
+      place Pier
+        days: 3
+      place Flat
+        days: 1
+      scene 1: Long hair\u{2028}  before: haircut
+        place: Pier
+        length: 2h
+      scene 2: Scissors
+        place: Flat
+        length: 1h
+        makes: haircut
+      """)
+    expect result.exit_code == 1 and result.stdout == """
+      The Haircut
+      1 of 2 scenes in 1 shooting day
+
+      DAY 1: nothing to shoot
+
+      DAY 2: nothing to shoot
+
+      DAY 3
+        Call 07:00, wrap 09:00. Daylight 07:00-18:00.
+
+        Time         Scene        Place  Light  Cast
+        07:00-09:00  1 Long hair  Pier   any
+
+      COST
+        0 paid days, 0 of them waiting  0.00
+        0 moves at 50.00                0.00
+        Total                           0.00
+
+      NOT FITTING
+        2 Scissors  no room was found for its 1h
+
+      """
+  })
+}
+
+test "a comment ends at a lone CR" with scenarios {
+  with_tool(() => {
+    result = cafe("# only on Wednesday\r  days: 3")
+    expect result == cafe("days: 3") and result.exit_code == 0
+    expect result.stdout.contains("DAY 2: nothing to shoot\n\nDAY 3\n  Call 07:00, wrap 09:00.")
+  })
+}
+
+test "line numbers count each kind of break once" with scenarios {
+  with_tool(() => {
+    text = "film Breaks\r\n  days: 3\r  daylight: 07:00-18:00\u{b}  move cost: 50\u{c}"
+      + "place Cafe\u{85}scene 1\u{2028}  place: Cafe\u{2029}  length: soon\n"
+    expect run_command("-", input: text) == refusal(
+      "line 8: length: expected a length such as 45m or 1h30m, up to 24h, but found \"soon\""
+    )
+  })
+}
+
 // Each scene fills a day. The first draft makes Mara wait, and many orders are equally cheap.
 fn film_with_ties() -> Text {
   var text = "film Ties\ndays: 4\ndaylight: 07:00-18:00\nmove cost: 0\n"
