@@ -391,3 +391,30 @@ test "wherever a line is begun with a heading's word by mistake, the file is ref
     expect read_film(mistyped.join("\n")) fails Mistake { .. }
   }
 }
+
+type Reading = film(Film) | refusal(Mistake)
+
+fn reading(text: Str) -> Reading {
+  :film(read_film(text) catch e { return :refusal(e) })
+}
+
+test "any mix of line breaks gives the same film, or the same refusal" (seed: u32) {
+  var rng = random.new(seed)
+  film = with_record(any_film(seed, 5, 12), seed)
+  var lines = file_text(film, edit rng).lines().map(line => Text(line))
+  for extra in ["# Åse… à 5 €", "", "", " ", each("", "oops", "length: soon")] {
+    lines.insert(rng.between(0, lines.size), extra)
+  }
+
+  breaks = ["\n", "\r\n", "\r", "\u{b}", "\u{c}", "\u{85}", "\u{2028}", "\u{2029}"]
+  var mixed = ""
+  for line in lines {
+    mixed.add(line)
+
+    // An LF straight after a CR would be part of the same break.
+    first = if mixed.ends_with("\r") { 1 } else { 0 }
+    mixed.add(breaks[rng.between(first, breaks.size - 1)])
+  }
+
+  expect reading(mixed) == reading(lines.join("\n"))
+}
