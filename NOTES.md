@@ -22,6 +22,7 @@ None.
 9. On every call sheet, each actor's call is exactly their make-up time before their first scene of
    that day.
 10. A slip like `place hours: 14:00-17:00` or `rate: 1.500` never yields a plan.
+11. Whichever of README.md's line breaks my file has, I get the same plan, or the same refusal.
 
 ## Other rules
 - Both rests go by the clock, also after a wrap past midnight, and exactly that long is enough. They

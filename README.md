@@ -40,7 +40,8 @@ scene fits, 1 if some don't, 2 for bad input, and 3 if the output couldn't be wr
       makes: haircut
 
 Blocks can come in any order. Indentation and the case of names don't matter, and a line that starts
-with `#` is a comment. A line in **bold** is required.
+with `#` is a comment. A line ends at LF, CR LF, a lone CR, a vertical tab, a form feed, U+0085, U+2028
+or U+2029, and the line numbers in messages count them all. A line in **bold** is required.
 
 | Block | Line | Meaning | If left out |
 |-|-|-|-|

@@ -60,9 +60,18 @@ fn parse_heading(line: Int, text: Str) -> Block? {
   if name.starts_with(":") { none } else { Block { line, kind, name } }
 }
 
+// CR LF comes before CR, so that it counts as one.
+const other_breaks = ["\r\n", "\r", "\u{b}", "\u{c}", "\u{85}", "\u{2028}", "\u{2029}"]
+
+fn with_plain_breaks(text: Str) -> Text {
+  var plain = Text(text)
+  for line_break in other_breaks { plain = plain.replace(line_break, "\n") }
+  plain
+}
+
 pub fn split(text: Str) -> List<Block> {
   var blocks = List<Block>()
-  for index, raw in text.trim_prefix("\u{feff}").lines() {
+  for index, raw in with_plain_breaks(text.trim_prefix("\u{feff}")).lines() {
     line = index + 1
 
     // Names are printed later, so they mustn't be able to send commands to a terminal.
