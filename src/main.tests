@@ -1162,6 +1162,62 @@ test "line numbers count each kind of break once" with scenarios {
   })
 }
 
+// A film whose days are all alike, with a scene for each place, cast, length and other line.
+fn spare_days(days: Int, rates: [Int; 3], scenes: [(Str, Str, Str, Str)]) -> CommandResult {
+  var text = "film Spare Days\ndays: {days}\ndaylight: 07:00-18:00\nmove cost: 50\n"
+  for at, name in ["A", "B", "C"] { text.add("actor {name}\nrate: {rates[at]}\n") }
+  text.add("place P\nplace Q\nplace R\n")
+  for at, (place, cast, length, other) in scenes {
+    text.add("scene {at + 1}\nplace: {place}\ncast: {cast}\nlength: {length}\n{other}\n")
+  }
+
+  run_command("-", input: text)
+}
+
+fn days_with_a_call(plan: Str) -> List<Int> {
+  plan.lines().filter_map(line => (try line.strip_prefix("DAY ")).to_int())
+}
+
+test "spare days are left at the end of the shoot, and not before or within it" with scenarios {
+  with_tool(() => {
+    result = spare_days(
+      60,
+      [100, 80, 130],
+      [
+        ("R", "", "8h", "before: haircut"),
+        ("P", "", "8h", ""),
+        ("P", "B, C", "8h", ""),
+        ("R", "B", "8h", ""),
+        ("Q", "B, C", "8h", ""),
+        ("R", "A, B", "8h", ""),
+        ("Q", "A", "8h", "makes: haircut"),
+      ],
+    )
+    expect result.exit_code == 0 and result.stdout.ends_with(" 960.00\n")
+    expect days_with_a_call(result.stdout) == [1, 2, 3, 4, 5, 6, 7]
+  })
+}
+
+test "a shoot whose days are all alike starts on day 1" with scenarios {
+  with_tool(() => {
+    result = spare_days(
+      30,
+      [100, 100, 100],
+      [
+        ("R", "A, B", "4h", ""),
+        ("R", "A, B", "3h", ""),
+        ("R", "B", "8h", ""),
+        ("Q", "C", "8h", ""),
+        ("P", "", "8h", ""),
+        ("P", "A", "6h", ""),
+        ("R", "", "4h", ""),
+      ],
+    )
+    expect result.exit_code == 0 and result.stdout.ends_with(" 600.00\n")
+    expect days_with_a_call(result.stdout) == [1, 2, 3, 4, 5]
+  })
+}
+
 // Each scene fills a day. The first draft makes Mara wait, and many orders are equally cheap.
 fn film_with_ties() -> Text {
   var text = "film Ties\ndays: 4\ndaylight: 07:00-18:00\nmove cost: 0\n"
