@@ -5,6 +5,7 @@ import cli
 import io
 import system
 import ./breakdown
+import ./empty_days
 import ./gaps
 import ./report
 import ./schedule
@@ -46,6 +47,8 @@ fn main() -> u8 {
     breakdown.read_film returned approved_film
       and any search.best_shots returned found { gaps.close(_, found) returned approved_shots }
   }
+
+  claim before report.whole(printed) { empty_days.wastes_no_day(printed.film, printed.shots) }
 
   options = cli.read<Options>("shoot") catch e { return cli.report(e) }
   input = read_input(options.file) catch e { return stop(:bad_input, "{e}") }

@@ -167,7 +167,7 @@ spec fn days_short_enough(film: Film, shots: [Shot]) -> Bool {
   }
 }
 
-spec fn keeps_rules(film: Film, shots: [Shot]) -> Bool {
+pub spec fn keeps_rules(film: Film, shots: [Shot]) -> Bool {
   record_kept(film, shots)
     and all_possible(film, shots)
     and none_repeated(shots)

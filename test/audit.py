@@ -211,6 +211,43 @@ def audit_day_over(film, day, sheet):
     return shots
 
 
+def rushed(film, days):
+    """Yields each rest or move that's cut short. `days` has each day's shots, from day 1."""
+    crew_rest, crew_rested_at = film.rest if film.crew_rest is None else film.crew_rest, 0
+    last_place, wrap, rested_at = None, 0, {}
+    for day, shots in enumerate(days, 1):
+        wraps = {}
+        for label, start, end in shots:
+            scene, start = film.scenes[label], day * DAY + start
+            if day > film.done:
+                if start < crew_rested_at:
+                    yield label, "crew"
+                for actor in scene.cast:
+                    if start - film.make_up.get(actor, 0) < rested_at.get(actor, 0):
+                        yield label, actor
+                if start < wrap + (film.move_time if last_place not in (None, scene.place) else 0):
+                    yield label, "move"
+            last_place, wrap = scene.place, day * DAY + end
+            wraps.update({actor: wrap for actor in scene.cast})
+        if shots:
+            crew_rested_at = wrap + crew_rest
+        rested_at.update({actor: own_wrap + film.rest for actor, own_wrap in wraps.items()})
+
+
+def audit_empty_days(film, days):
+    """Without any one of the coming days that are empty, the days after it have to break a rule."""
+    for empty in range(film.done + 1, film.days + 1):
+        earlier, later = days[: empty - 1], days[empty:]
+        if days[empty - 1] or not any(later):
+            continue
+        are_open = all(
+            day not in film.off and is_lent(film, film.places[film.scenes[label].place], day, start, end)
+            for day, shots in enumerate(later, empty)
+            for label, start, end in shots
+        )
+        assert not are_open or any(rushed(film, earlier + later)), f"day {empty} is empty for nothing"
+
+
 def audit_changes(film, order, ending):
     made_by = makers(film)
     too_late = dict(re.findall(r"^  (\d+) +too late, since (.*)", ending, re.M))
@@ -250,32 +287,19 @@ def audit(film):
     )
     assert run.stderr == "", run.stderr
     sheets, ending = run.stdout.split("WHO WORKS, WHO WAITS")
-    order, worked, rested_at = [], {actor: [] for actor in film.rates}, {}
-    crew_rest, crew_rested_at = film.rest if film.crew_rest is None else film.crew_rest, 0
-    last_place, wrap = None, 0
+    days, order, worked = [], [], {actor: [] for actor in film.rates}
     for day, sheet in enumerate(sheets.split("\nDAY ")[1:], 1):
-        is_new = day > film.done
-        shots = audit_day(film, day, sheet) if is_new else audit_day_over(film, day, sheet)
-        wraps = {}
-        for label, start, end in shots:
-            scene, start = film.scenes[label], day * DAY + start
-            if is_new:
-                assert start >= crew_rested_at
-                for actor in scene.cast:
-                    assert start - film.make_up.get(actor, 0) >= rested_at.get(actor, 0)
-                assert start >= wrap + (film.move_time if last_place not in (None, scene.place) else 0)
-            order.append(label)
-            last_place, wrap = scene.place, day * DAY + end
-            wraps.update({actor: wrap for actor in scene.cast})
-        if shots:
-            crew_rested_at = wrap + crew_rest
-        for actor, own_wrap in wraps.items():
-            rested_at[actor] = own_wrap + film.rest
+        shots = audit_day(film, day, sheet) if day > film.done else audit_day_over(film, day, sheet)
+        days.append(shots)
+        order += [label for label, _, _ in shots]
+        for actor in {actor for label, _, _ in shots for actor in film.scenes[label].cast}:
             worked[actor].append(day)
 
     left_out = re.findall(r"^  (\d+) ", ending.partition("NOT FITTING")[2], re.M)
     assert sorted(order + left_out) == sorted(film.scenes)
     assert run.returncode == (1 if left_out else 0)
+    assert not list(rushed(film, days)), list(rushed(film, days))
+    audit_empty_days(film, days)
     audit_changes(film, order, ending)
     audit_cost(film, order, worked, ending)
     return len(left_out)
