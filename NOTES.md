@@ -23,6 +23,8 @@ None.
    that day.
 10. A slip like `place hours: 14:00-17:00` or `rate: 1.500` never yields a plan.
 11. Whichever of README.md's line breaks my file has, I get the same plan, or the same refusal.
+12. No coming day is left empty if everything after it could be shot one day sooner, at the same
+    times, breaking no rule.
 
 ## Other rules
 - Both rests go by the clock, also after a wrap past midnight, and exactly that long is enough. They
@@ -35,6 +37,8 @@ None.
 - A day off between an actor's first and last day is paid, as a day of waiting.
 - One more scene always beats any saving. Among plans that cost the same, the one with fewer paid
   days and moves wins, and then the one that finishes on an earlier day.
+- "One day sooner" goes by the calendar. If that would put a scene on a day off, or on a day when its
+  place isn't lent, the empty day may stay, even where a longer jump would work.
 - Waiting within a day isn't ranked, since it isn't paid. So a night scene may be put before dawn,
   ahead of a long wait, where another order would cost the same and have none.
 - A night that runs past midnight belongs to the day that it started on, for pay and for a place's

@@ -6,7 +6,6 @@ import io
 import system
 import ./breakdown
 import ./empty_days
-import ./gaps
 import ./report
 import ./schedule
 import ./search
@@ -36,7 +35,7 @@ fn stop(exit: Exit, message: Str) -> u8 {
 fn read_input(file: cli.FileOrDash) -> List<u8> { io.reader_or_stdin(file.path()).read_all() }
 
 fn main() -> u8 {
-  // The search follows the options, and what's approved is its plan with the gaps closed.
+  // The search follows the options, and what's approved is its plan, tightened.
   claim before search.best_shots(searched, given_steps, given_seed) {
     any cli.read<Options>(_, _, _, _, _) returned given {
       given_seed == given.seed and given_steps == search.usual_steps(searched) * given.effort
@@ -44,8 +43,9 @@ fn main() -> u8 {
   }
 
   claim before schedule.approve(approved_film, approved_shots) {
-    breakdown.read_film returned approved_film
-      and any search.best_shots returned found { gaps.close(_, found) returned approved_shots }
+    breakdown.read_film returned approved_film and any search.best_shots returned found {
+      empty_days.tighten(_, found) returned approved_shots
+    }
   }
 
   claim before report.whole(printed) { empty_days.wastes_no_day(printed.film, printed.shots) }
@@ -56,7 +56,7 @@ fn main() -> u8 {
   film = breakdown.read_film(text) catch e { return stop(:bad_input, "line {e.line}: {e.message}") }
 
   steps = search.usual_steps(film) * options.effort
-  shots = gaps.close(film, search.best_shots(film, steps, options.seed))
+  shots = empty_days.tighten(film, search.best_shots(film, steps, options.seed))
   plan = schedule.approve(film, shots) catch rule { panic("the planner broke a rule: {rule}") }
   io.with_stdout(add => add(report.whole(plan))) catch e {
     return stop(:output_lost, "the output is incomplete: {e.text()}")

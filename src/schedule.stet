@@ -274,7 +274,7 @@ pub fn approve(take film: Film, take shots: List<Shot>) -> Schedule {
   Schedule { film, shots }
 }
 
-fn gap(first: Shot, second: Shot) -> Int {
+pub fn gap(first: Shot, second: Shot) -> Int {
   (second.day * minutes_per_day + second.start) - (first.day * minutes_per_day + first.end)
 }
 
@@ -287,7 +287,7 @@ fn alters_record(film: Film, shots: [Shot]) -> Bool {
     or shots[recorded..].any(shot => film.calendar.is_over(shot.day))
 }
 
-fn can_be_shot(film: Film, shot: Shot) -> Bool {
+pub fn can_be_shot(film: Film, shot: Shot) -> Bool {
   claim result
     == if is_new(film, shot) { is_possible(film, shot) } else { could_be_true(film, shot) }
 
@@ -361,7 +361,7 @@ fn breaks_change(film: Film, shots: [Shot]) -> Bool {
   })
 }
 
-fn cuts_rest(film: Film, shots: [Shot]) -> Bool {
+pub fn cuts_rest(film: Film, shots: [Shot]) -> Bool {
   proved require all_possible(film, shots)
   claim result == not actors_rested(film, shots)
 
