@@ -128,3 +128,55 @@ pub fn with_record(take film: Film, seed: Int, grain: Int = 1) -> Film {
 
   film
 }
+
+// A film that's built around a plan for all of its scenes, and that plan. Each day has ten hours at
+// one place, and may end in a night scene. Half of the places are lent only on the plan's days.
+pub fn planted(seed: Int, days: Day) -> (Film, List<Shot>) {
+  var rng = random.new(seed), plan = List<Shot>()
+  hours = Window { from: 7 * 60, length: 16 * 60 }
+  daylight = Window { from: 7 * 60, length: 11 * 60 }
+  var film = Film {
+    title: "Planted",
+    calendar: Calendar { days, days_off: [], first_date: none, hours, daylight },
+    longest_day: 12 * 60,
+    rest: 12 * 60,
+    crew_rest: 12 * 60,
+    move_time: 60,
+    move_cost: 50,
+    places: List.filled_by(days.ceil_div(2), at => {
+      Place { name: "{at}", days: if at % 2 == 0 { none } else { [] }, hours: clock.all_day }
+    }),
+  }
+
+  for day in 1..=days {
+    place = PlaceId(rng.below(film.places.size))
+    if edit film.places[place].days is some(lent) { lent.push(day) }
+    var start = 9 * 60
+    while start < 19 * 60 {
+      is_dark = start == daylight.end()
+      end = if is_dark { 19 * 60 } else { min(start + 30 * rng.between(1, 6), daylight.end()) }
+      light: Light = if rng.chance(0.6) { :any } else if is_dark { :night } else { :day }
+      plan.push(Shot { scene: SceneId(plan.size), day, start, end })
+      film.scenes.push(Scene {
+        label: "{plan.size}",
+        title: "",
+        place,
+        cast: [],
+        length: end - start,
+        light,
+      })
+
+      start = end
+    }
+  }
+
+  story = film.scene_ids()
+  film.changes = rng.sample(story, 4).map(made_by => Change {
+    name: "Change {made_by}",
+    made_by,
+    before: story.filter(id => id < made_by and rng.chance(0.5)),
+    after: story.filter(id => id > made_by and rng.chance(0.5)),
+  })
+
+  (film, plan)
+}

@@ -1,4 +1,4 @@
-import ./arbitrary { any_film, with_record }
+import ./arbitrary { any_film, planted, with_record }
 import ./breakdown
 import ./cost
 import ./film { Day, Money, SceneId }
@@ -89,6 +89,17 @@ test "a small replan leaves out no scene that could just be added" {
   film = with_record(any_film(seed, 10, 4), seed)
   shots = gaps.close(film, best_shots(film, 500, 1))
   for scene in approve(film, shots).left_out() { expect not has_room_for(film, shots, scene) }
+}
+
+test "a film that's built around a full plan fits whole, also in a replan" {
+  set_time_limit(120s)
+  (fresh, plan) = planted(each(0..12), each(9, 30))
+  expect outcome(fresh, plan).0 == 0
+
+  var film = fresh
+  film.calendar.done = each(0, 2)
+  film.record = plan.filter(shot => film.calendar.is_over(shot.day))
+  expect outcome(film, best_shots(film, usual_steps(film) / 20, 1)).0 == 0
 }
 
 // Each of five places has one day's work, for two actors who overlap with the next place's.
