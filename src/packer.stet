@@ -56,6 +56,11 @@ pub fn Packer.pack(edit self, order: Order) {
 
 pub fn Packer.has_shot(self, scene: SceneId) -> Bool { @is_shot[scene] }
 
+// Whether a scene is still to be shot, and waits for no other.
+pub fn Packer.is_ready(self, scene: SceneId) -> Bool {
+  not @is_shot[scene] and @prerequisites[scene].all(earlier => @is_shot[earlier])
+}
+
 // Wraps the current day, and goes on to a later one.
 fn Packer.start_day(edit self, day: Day) {
   for shot in @shots[@first_today..] {
@@ -70,8 +75,7 @@ fn Packer.start_day(edit self, day: Day) {
 
 // Adds a scene to the end of the current day. If there's no way to, it changes nothing.
 fn Packer.add(edit self, scene: SceneId) -> Bool {
-  if @is_shot[scene] { return false }
-  if not @prerequisites[scene].all(earlier => @is_shot[earlier]) { return false }
+  if not @is_ready(scene) { return false }
   @shots.push(@earliest_shot(scene, @shots.size, 0) else return false)
 
   call = @shots[@first_today].start
@@ -83,6 +87,43 @@ fn Packer.add(edit self, scene: SceneId) -> Bool {
 
   @is_shot[scene] = true
   true
+}
+
+// Like `add`, but it may put the scene earlier in the day, to save a move or to catch the light.
+pub fn Packer.insert(edit self, scene: SceneId) -> Bool {
+  if not @is_ready(scene) { return false }
+  shooting = @shots[@first_today..].sum(shot => shot.end - shot.start)
+  if shooting + @film.scenes[scene].length > @film.longest_day { return false }
+
+  today = @shots[@first_today..].map(shot => shot.scene)
+  for at in likely_positions(@film, today, scene) {
+    if @repack_day(today[..at] + [scene] + today[at..]) { return true }
+  }
+
+  if not @repack_day(today) { panic("the day fitted before this scene was tried") }
+  false
+}
+
+// Where to try a scene in a day, best first. There are few, however crowded the day is.
+fn likely_positions(film: Film, today: [SceneId], scene: SceneId) -> List<Int> {
+  var positions = List<Int>()
+  for position in [
+    today.find_last_where(other => not film.is_move(other, scene)).map(at => at + 1),
+    today.find_where(other => not film.is_move(other, scene)),
+    today.size,
+    0,
+  ] {
+    if position is some(at) { positions.push_unique(at) }
+  }
+
+  positions
+}
+
+// Starts the current day again with these scenes, and stops at the first that doesn't fit.
+fn Packer.repack_day(edit self, scenes: [SceneId]) -> Bool {
+  for shot in @shots[@first_today..] { @is_shot[shot.scene] = false }
+  @shots.truncate(@first_today)
+  scenes.all(scene => @add(scene))
 }
 
 // The earliest shot of a scene today, if it follows the first `position` shots.

@@ -20,6 +20,30 @@ test "a scene that doesn't fit leaves the day as it was" {
   expect packer.shots == [shot(1, 1, "07:00-09:00"), shot(2, 1, "10:00-11:00")]
 }
 
+test "a scene is inserted beside its place's scenes, and ahead of the night if need be" {
+  film = Film { ..haircut(), changes: [] }
+  var packer = Packer.new(film)
+  for index in [2, 0, 3] { expect packer.insert(SceneId(index)) }
+  expect packer.shots
+    == [shot(1, 1, "09:00-11:00"), shot(4, 1, "11:00-12:00"), shot(3, 1, "18:00-21:00")]
+}
+
+test "inserting a scene keeps the rules, or else changes nothing" (seed: u32) {
+  film = each(awkward(seed, 12, 3), any_film(seed, 12, 3))
+  var packer = Packer.new(film)
+  for day in film.calendar.days_left() {
+    packer.start_day(day)
+    for scene in film.scene_ids() {
+      before = copy packer.shots
+      if packer.insert(scene) {
+        expect approve(film, packer.shots).has_scene(scene) and packer.shots.size == before.size + 1
+      } else {
+        expect packer.shots == before
+      }
+    }
+  }
+}
+
 test "after a night shoot, an actor's call waits for the rest to end" {
   var film = haircut()
   film.crew_rest = 0
