@@ -1,5 +1,4 @@
 // Reads a film from its file, which README.md describes.
-import graph { Graph }
 import unicode
 import ./blocks { Block, Field, Kind, Mistake }
 import ./clock { Window }
@@ -131,8 +130,7 @@ fn read_scene(block: Block, actors: Names, places: Names) -> Scene {
 
 // Refuses changes that no shooting order could respect.
 fn refuse_circles(film: Film, scenes: [Block]) {
-  waits_for = Graph.of_lists(film.prerequisites().items.map(ids => ids.map(id => Int(id))))
-  _ = waits_for.reverse_toposort() catch circle {
+  _ = film.story_order() catch circle {
     first = circle.nodes[0]
     labels = (circle.nodes + [first]).map(node => film.scenes[SceneId(node)].label)
     fail Mistake {

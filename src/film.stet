@@ -1,4 +1,5 @@
 // What the director tells us about her film.
+import graph { Graph }
 import time
 import ./clock { Minutes, Time, Window, minutes_per_day }
 
@@ -162,4 +163,10 @@ pub fn Film.prerequisites(self) -> SideTable<SceneId, List<SceneId>> {
   }
 
   earlier
+}
+
+// All the scenes, each after those that it waits for. Fails if the changes go in a circle.
+pub fn Film.story_order(self) -> List<SceneId> {
+  waits_for = Graph.of_lists(@prerequisites().items.map(ids => ids.map(id => Int(id))))
+  waits_for.reverse_toposort().map(node => SceneId(node))
 }

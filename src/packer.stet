@@ -9,7 +9,7 @@ pub type Packer {
   film: read Film,
   days_left: List<Day>,
   openings: SideTable<SceneId, Openings>,
-  prerequisites: SideTable<SceneId, List<SceneId>>,
+  pub readonly prerequisites: SideTable<SceneId, List<SceneId>>,
   is_shot: SideTable<SceneId, Bool>,
   ready_at: SideTable<ActorId, Int>,  // rested from an earlier day and made up, by `moment`
   day: Day = 1,
@@ -35,7 +35,7 @@ pub fn Packer.new(film: Film) -> Packer {
 }
 
 // Goes back to the end of the record. The next `start_day` wraps all of its days.
-fn Packer.start_afresh(edit self) {
+pub fn Packer.start_afresh(edit self) {
   for edit is_shot in @is_shot.items { is_shot = false }
   for edit ready_at in @ready_at.items { ready_at = 0 }
   @shots.clear()
@@ -56,13 +56,18 @@ pub fn Packer.pack(edit self, order: Order) {
 
 pub fn Packer.has_shot(self, scene: SceneId) -> Bool { @is_shot[scene] }
 
+// Whether a day has the light, the hours and the loan that a scene needs.
+pub fn Packer.is_open(self, scene: SceneId, day: Day) -> Bool {
+  @openings[scene].earliest(day, 0) is not none
+}
+
 // Whether a scene is still to be shot, and waits for no other.
 pub fn Packer.is_ready(self, scene: SceneId) -> Bool {
   not @is_shot[scene] and @prerequisites[scene].all(earlier => @is_shot[earlier])
 }
 
 // Wraps the current day, and goes on to a later one.
-fn Packer.start_day(edit self, day: Day) {
+pub fn Packer.start_day(edit self, day: Day) {
   for shot in @shots[@first_today..] {
     for actor in @film.scenes[shot.scene].cast {
       @ready_at[actor] = moment(shot.day, shot.end) + @film.turnaround(actor)
@@ -110,6 +115,7 @@ fn likely_positions(film: Film, today: [SceneId], scene: SceneId) -> List<Int> {
   for position in [
     today.find_last_where(other => not film.is_move(other, scene)).map(at => at + 1),
     today.find_where(other => not film.is_move(other, scene)),
+    today.find_where(other => film.scenes[other].light == :night),
     today.size,
     0,
   ] {

@@ -1,5 +1,6 @@
 import ./arbitrary { any_film }
 import ./clock
+import ./film { Scene }
 import ./samples { awkward, begun, haircut, shot, with_make_up }
 import ./schedule { approve }
 
@@ -26,6 +27,15 @@ test "a scene is inserted beside its place's scenes, and ahead of the night if n
   for index in [2, 0, 3] { expect packer.insert(SceneId(index)) }
   expect packer.shots
     == [shot(1, 1, "09:00-11:00"), shot(4, 1, "11:00-12:00"), shot(3, 1, "18:00-21:00")]
+}
+
+test "a day scene is inserted between the change that it needs and the night" {
+  var film = haircut()
+  film.scenes[3] = Scene { ..film.scenes[2], length: 60, light: :day }
+  film.changes[0].after.push(SceneId(3))
+  var packer = Packer.new(film)
+  for scene in film.scene_ids() { expect packer.insert(scene) }
+  expect packer.shots.map(each => Int(each.scene)) == [0, 1, 3, 2]
 }
 
 test "inserting a scene keeps the rules, or else changes nothing" (seed: u32) {

@@ -1,6 +1,7 @@
 // Looks for the best order, by simulated annealing: it keeps any change that helps, and also some
 // that hurt, fewer and fewer as it cools. It first makes room for scenes, and then cuts the cost.
 import random { Rng }
+import ./drafter { Drafter }
 import ./film { Film, Shot }
 import ./order { Order }
 import ./packer { Packer, first_draft }
@@ -63,6 +64,15 @@ fn Search.fit_more(edit self, steps: Int, hourly_bonus: F64) {
     }
 
     temperature *= cooling
+  }
+}
+
+// Looks for room for more scenes in fresh drafts.
+fn Search.redraft(edit self, drafts: Int) {
+  var drafter = Drafter.new(@film)
+  for _ in 0..drafts {
+    if @best.score.left_out == 0 { return }
+    _ = @try_order(Order.of(@film, drafter.draft(edit @rng)))
   }
 }
 
@@ -152,17 +162,35 @@ pub fn usual_steps(film: Film) -> Int {
   min(500 * scenes * scenes, 200_000_000 / work_per_step(film))
 }
 
+// If all the scenes can just fit, it helps to favor the long ones, which are the hardest to fit
+// later. If they can't, it helps to favor the short ones. So half of the searches do each.
+fn hourly_bonus_of(search: Int) -> F64 {
+  if search % 2 == 0 { 0.25 } else { -0.15 }
+}
+
+// Makes room by small steps, and if that leaves scenes out, tries again from fresh drafts.
+fn fit_most(film: Film, start: Found, steps: Int, seed: Int) -> Found {
+  fitted = best_of(film, start, seed, (index, edit search) => {
+    search.fit_more(steps / 2, hourly_bonus_of(index))
+  })
+
+  // A draft offers each scene to each day, so it's as much work as many steps.
+  drafts = steps / 2 / (film.scenes_left().size + film.calendar.days_left().size)
+  if fitted.score.left_out == 0 or drafts == 0 { return fitted }
+  redrafted = best_of(film, start, seed, (index, edit search) => {
+    search.redraft(drafts)
+    search.fit_more(steps / 8, hourly_bonus_of(index))
+  })
+
+  if redrafted.score.left_out < fitted.score.left_out { redrafted } else { fitted }
+}
+
 // The best shots that were found, after those on record. They're never worse than the first draft.
 pub fn best_shots(film: Film, steps: Int, seed: Int) -> List<Shot> {
   if film.scenes_left().is_empty() or film.calendar.days_left().is_empty() { return film.record }
   draft = first_draft(film)
   start = Found { score: score.of(film, draft), order: Order.of(film, draft) }
-
-  // If all the scenes can just fit, it helps to favor the long ones, which are the hardest to fit
-  // later. If they can't, it helps to favor the short ones. So half of the searches do each.
-  fullest = best_of(film, start, seed, (index, edit search) => {
-    search.fit_more(steps / 2, if index % 2 == 0 { 0.25 } else { -0.15 })
-  })
+  fullest = fit_most(film, start, steps, seed)
 
   // A hot search roams widely, and a cool one polishes what it was given.
   cheap = best_of(film, fullest, seed, (_, edit search) => search.cut_cost(steps, 1.0))
