@@ -83,6 +83,24 @@ A line that begins with `place` and a name starts a new place. To catch a slip l
 `place Flat: kitchen` is fine if a scene uses it, and so is an unused `place Spare`. So the rule can't
 catch a slip with no colon: `place days 2-3` still names a place, which takes the lines below it.
 
+## If scenes don't fit
+
+"No room was found" doesn't prove that there's none. The search can still miss a plan, and if the scene
+that it misses makes a change, or has to come before one, all that follows the change is left out too.
+That's likeliest when the days are nearly full, a short loan hurries a change, or the film has hundreds
+of scenes. With thousands, the search skips its costliest way of making room, unless it gets more effort.
+
+So before you cut anything, above all if the plan has an empty day:
+1. Try `--effort 10`, and then a few other values of `--seed`.
+2. Look at the scenes for which no room was found, since those that are "held back" or "need" a change
+   only wait for others. Try another day's loan of their places, or a longer day.
+
+slow/planted.py makes 72 crowded films of 9 to 60 days that are known to fit, and with no options each
+fits whole. In wider trials of about 1,000 such films, 4 lost scenes, and one of those lost 43.
+
+A coming day is never left empty if everything after it could be shot one day sooner, at the same
+times. It can stay empty for a loan, a day off, a rest or a long move.
+
 ## Make-up
 
 With `make-up: 1h30m` below `actor Mara`, the sheets for her days also say when each actor is on set:
@@ -172,23 +190,28 @@ Printing all this is only tested, and so are the wrap time and the list of scene
 call. One of those tests, test/audit.py, checks the printed plans against the rules, with none of the
 program's code.
 
+It's **proved** of any plan that's printed that no coming day is empty if the scenes after it, each one
+day sooner and at the same times, would pass the check.
+
 **Proved** of any file that's accepted, once it has been split into blocks, lines and names:
 - The film has as many scenes as the file has `scene` blocks.
 - If a scene `makes` a change, every scene that names it in `before` or `after` is tied to that scene.
   That a misspelled change is refused, and that no tie is made up, is only tested.
 - The record has a shot for each `shot` line, and no others. Each is on a day that's over, and ends
   after it starts.
+- A place with a colon in its name is named by some scene's `place` line.
 - The daylight, the working hours, each place's hours and the recorded times have all passed the test
   for twelve-hour ranges, such as `9:00-5:00`. That it catches the right ranges is only tested.
 
-The rest of reading is only tested: the splitting itself, the settings, rates, make-up times, places,
-scenes' details and recorded days and times, the order of the scenes and the record, and that good files
-are accepted and other bad ones refused.
+The rest of reading is only tested: the splitting itself, with its line breaks, the settings, rates,
+make-up times, places, scenes' details and recorded days and times, the order of the scenes and the
+record, and that good files are accepted and other bad ones refused, such as one with `rate: 1.500`.
 
 It's also proved that the search is given `--seed` and `--effort`, and that its plan goes through the
 step that cuts waiting within a day. What those two do is only tested.
 
 **Only tested,** besides: the exit codes, the reasons why scenes don't fit, how plans are ranked, and
 that the search finds a good plan. On 60 three-scene films, and on 150 more with some days done, it
-matches a trial of every plan, ties included. On other films, even small ones, a plan may exist that
-costs less or finishes sooner, and "no room was found" doesn't prove that there's none.
+matches a trial of every plan, ties included. It fits the three crowded films in test/films whole, and
+24 more that are built around a full plan, also in a replan. On other films, even small ones, a plan may
+exist that fits more scenes, costs less or finishes sooner.
