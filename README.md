@@ -96,7 +96,8 @@ So before you cut anything, above all if the plan has an empty day:
    only wait for others. Try another day's loan of their places, or a longer day.
 
 slow/planted.py makes 72 crowded films of 9 to 60 days that are known to fit, and with no options each
-fits whole. In wider trials of about 1,000 such films, 4 lost scenes, and one of those lost 43.
+fits whole. The step that makes room was also tried alone on about 1,000 such films. It missed scenes
+in 4, and in one of those it missed 43.
 
 A coming day is never left empty if everything after it could be shot one day sooner, at the same
 times. It can stay empty for a loan, a day off, a rest or a long move.
