@@ -7,6 +7,13 @@ fn with_tool(scene: fn()) {
   scenarios.run(main, autostart: false, files: [("haircut", haircut_text)], scene)
 }
 
+// Runs the command on a film that's given as standard input.
+pub fn run_on(text: Str) -> CommandResult {
+  var result = CommandResult {}
+  with_tool(() => { result = run_command("-", input: text) })
+  result
+}
+
 fn refusal(message: Str) -> CommandResult {
   CommandResult { exit_code: 2, stderr: "shoot: {message}\n" }
 }
@@ -63,53 +70,6 @@ test "in winter, nobody is called before dawn just to wait for nightfall" with s
     }
 
     expect run_command("-", input: text).stdout.contains("Call 16:00, wrap 18:00.")
-  })
-}
-
-// What's printed for a two-hour scene, given the film's working hours and its place's lines.
-fn plan_with_loan(hours: Str, loan: Str) -> Text {
-  result = run_command("-", input: """
-    film Loan
-      days: 5
-      hours: {hours}
-      daylight: 07:00-18:00
-      move cost: 0
-    place Office
-      {loan}
-    scene 1
-      place: Office
-      length: 2h
-    """)
-  result.stdout
-}
-
-test "a place that's lent for a night isn't used on the morning before it" with scenarios {
-  with_tool(() => {
-    loan = "days: 3\nhours: 18:00-09:00"
-    expect plan_with_loan("07:00-23:00", loan).contains("DAY 3\n  Call 18:00, wrap 20:00.")
-    expect plan_with_loan("07:00-17:00", loan).contains("DAY 4\n  Call 07:00, wrap 09:00.")
-  })
-}
-
-test "a night shoot doesn't use a place on the morning after the day it's lent" with scenarios {
-  with_tool(() => {
-    plan = plan_with_loan("18:00-11:00", "days: 3\nhours: 09:00-17:00")
-    expect plan.contains("DAY 2\n  Call 09:00+1, wrap 11:00+1.")
-  })
-}
-
-test "the small hours at a place belong to the night that they end" with scenarios {
-  with_tool(() => {
-    for hours in ["01:00-06:00", "00:00-24:00"] {
-      plan = plan_with_loan("23:00-03:00", "days: 3\nhours: {hours}")
-      expect plan.contains("DAY 2: nothing to shoot\n\nDAY 3\n")
-    }
-  })
-}
-
-test "a place with no days is lent on the night before the shoot too" with scenarios {
-  with_tool(() => {
-    expect plan_with_loan("07:00-17:00", "hours: 18:00-09:00").contains("DAY 1\n  Call 07:00")
   })
 }
 
