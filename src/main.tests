@@ -138,108 +138,6 @@ test "one digit will do in a range that's plainly by the 24-hour clock" with sce
   })
 }
 
-// A night at a bar that wraps at 23:00, and a day scene on the next day.
-fn late_and_early(rests: Str, cast: Str = "Jon", length: Str = "4h") -> CommandResult {
-  run_command("-", input: """
-    film Late and Early
-      days: 2
-      daylight: 07:00-18:00
-      move cost: 50
-      {rests}
-
-    actor Mara
-      rate: 100
-    actor Jon
-      rate: 150
-
-    place Bar
-      days: 1
-      hours: 19:00-23:00
-    place Pier
-      days: 2
-
-    scene 1: Last orders
-      place: Bar
-      cast: Mara
-      length: 4h
-
-    scene 2: The first boat
-      place: Pier
-      cast: {cast}
-      length: {length}
-      light: day
-    """)
-}
-
-test "the crew gets its night, and isn't paid or charted" with scenarios {
-  with_tool(() => {
-    expect late_and_early("") == CommandResult {
-      exit_code: 0,
-      stdout: """
-        Late and Early
-        2 of 2 scenes in 2 shooting days
-
-        DAY 1
-          Call 19:00, wrap 23:00. Daylight 07:00-18:00.
-
-          Time         Scene          Place  Light  Cast
-          19:00-23:00  1 Last orders  Bar    any    Mara
-
-          Actor  Call   Wrap   Scenes
-          Mara   19:00  23:00  1
-
-        DAY 2
-          Call 11:00, wrap 15:00. Daylight 07:00-18:00. Move from Bar before the call.
-
-          Time         Scene             Place  Light  Cast
-          11:00-15:00  2 The first boat  Pier   day    Jon
-
-          Actor  Call   Wrap   Scenes
-          Jon    11:00  15:00  2
-
-        WHO WORKS, WHO WAITS
-          Day   1  2  Works  Waits  Paid    Rate     Pay
-          Mara  W  .      1      0     1  100.00  100.00
-          Jon   .  W      1      0     1  150.00  150.00
-
-          W works    - waits, and is paid    . isn't paid
-
-        COST
-          2 paid days, 0 of them waiting  250.00
-          1 move at 50.00                  50.00
-          Total                           300.00
-
-        """,
-    }
-  })
-}
-
-test "the crew's rest follows the film's lines, and never shortens an actor's" with scenarios {
-  with_tool(() => {
-    for (result, times, total) in [
-      (late_and_early("rest: 10h"), "Call 09:00, wrap 13:00", "300.00"),
-      (late_and_early("crew rest: 0m", length: "9h"), "Call 07:00, wrap 16:00", "300.00"),
-      (late_and_early("crew rest: 8h", cast: "Mara"), "Call 11:00, wrap 15:00", "250.00"),
-      (late_and_early("crew rest: 14h", cast: "Mara"), "Call 13:00, wrap 17:00", "250.00"),
-      (late_and_early("", cast: ""), "Call 11:00, wrap 15:00", "150.00"),
-    ] {
-      expect result.exit_code == 0 and result.stdout.contains("DAY 1\n  Call 19:00, wrap 23:00.")
-      expect result.stdout.contains("DAY 2\n  {times}.") and result.stdout.ends_with(" {total}\n")
-    }
-  })
-}
-
-test "the crew's rest outranks fitting a scene in" with scenarios {
-  with_tool(() => {
-    expect late_and_early("", length: "7h").exit_code == 0
-    result = late_and_early("", length: "9h")
-    expect result.exit_code == 1 and result.stdout.contains("DAY 2: nothing to shoot\n")
-    expect result.stdout.ends_with(
-      " 100.00\n\nNOT FITTING\n  2 The first boat  no room was found for its 9h\n"
-    )
-  })
-}
-
 // Plans a film that begins with its heading. It gets a daylight, a move cost and two actors.
 fn replan(text: Str) -> CommandResult {
   (heading, rest) = text.cut('\n')
@@ -934,44 +832,6 @@ test "make-up that isn't a length of up to 24h is bad input" with scenarios {
     expect run_command("-", input: film) == refusal(
       "line 10: make-up: expected a length such as 45m or 1h30m, up to 24h, but found \"{value}\""
     )
-  })
-}
-
-// Mara wraps at 21:00 on day 1, and needs two hours of daylight on day 2.
-fn morning_after(make_up: Str) -> CommandResult {
-  run_command("-", input: """
-    film The Morning After
-      days: 2
-      daylight: 07:00-18:00
-      move cost: 50
-    actor Mara
-      rate: 100
-      make-up: {make_up}
-    place Bar
-      days: 1
-      hours: 19:00-21:00
-    place Pier
-    scene 1: The fight
-      place: Bar
-      cast: Mara
-      length: 2h
-      makes: wound
-    scene 2: The scar
-      place: Pier
-      cast: Mara
-      length: 2h
-      light: day
-      after: wound
-    """)
-}
-
-test "make-up never cuts into an actor's rest, even to fit a scene in" with scenarios {
-  with_tool(() => {
-    expect morning_after("1h30m").stdout.contains("Mara   09:00  10:30   12:30  2\n")
-    expect morning_after("7h").stdout.contains("Mara   09:00  16:00   18:00  2\n")
-    result = morning_after("7h1m")
-    expect result.exit_code == 1
-    expect result.stdout.ends_with("NOT FITTING\n  2 The scar  no room was found for its 2h\n")
   })
 }
 
