@@ -14,7 +14,7 @@ pub fn run_on(text: Str) -> CommandResult {
   result
 }
 
-fn refusal(message: Str) -> CommandResult {
+pub fn refusal(message: Str) -> CommandResult {
   CommandResult { exit_code: 2, stderr: "shoot: {message}\n" }
 }
 
@@ -135,361 +135,6 @@ test "one digit will do in a range that's plainly by the 24-hour clock" with sce
 
         """,
     }
-  })
-}
-
-// Plans a film that begins with its heading. It gets a daylight, a move cost and two actors.
-fn replan(text: Str) -> CommandResult {
-  (heading, rest) = text.cut('\n')
-  actors = "actor Mara\nrate: 100\nactor Jon\nrate: 150\n"
-  run_command("-", input: "{actors}{heading}\ndaylight: 07:00-18:00\nmove cost: 50\n{rest else ""}")
-}
-
-test "an actor who's already on pay is finished first" with scenarios {
-  with_tool(() => {
-    result = replan("""
-      film On Pay
-        days: 3
-        done: 1
-      place Flat
-      scene 1: Jon waits
-        place: Flat
-        cast: Jon
-        length: 8h
-      scene 2: Mara packs
-        place: Flat
-        cast: Mara
-        length: 8h
-      scene 3: Lunch
-        place: Flat
-        cast: Mara
-        length: 3h
-        shot: 1, 12:00-17:00
-      scene 4: Waking
-        place: Flat
-        cast: Mara
-        length: 3h
-        shot: 1, 09:00-12:00
-      """)
-    expect result.exit_code == 0 and result.stdout == """
-      On Pay
-      4 of 4 scenes in 3 shooting days
-
-      DAY 1: shot 4, 3
-
-      DAY 2
-        Call 07:00, wrap 15:00. Daylight 07:00-18:00.
-
-        Time         Scene         Place  Light  Cast
-        07:00-15:00  2 Mara packs  Flat   any    Mara
-
-        Actor  Call   Wrap   Scenes
-        Mara   07:00  15:00  2
-
-      DAY 3
-        Call 07:00, wrap 15:00. Daylight 07:00-18:00.
-
-        Time         Scene        Place  Light  Cast
-        07:00-15:00  1 Jon waits  Flat   any    Jon
-
-        Actor  Call   Wrap   Scenes
-        Jon    07:00  15:00  1
-
-      WHO WORKS, WHO WAITS
-        Day   1  2  3  Works  Waits  Paid    Rate     Pay
-        Mara  W  W  .      2      0     2  100.00  200.00
-        Jon   .  .  W      1      0     1  150.00  150.00
-
-        W works    - waits, and is paid    . isn't paid
-
-      COST
-        3 paid days, 0 of them waiting  350.00
-        0 moves at 50.00                  0.00
-        Total                           350.00
-
-      """
-  })
-}
-
-test "after an overrun, the crew and each actor rest from the recorded wrap" with scenarios {
-  with_tool(() => {
-    result = replan("""
-      film Overrun
-        days: 2
-        done: 1
-        crew rest: 8h
-      place Bar
-        hours: 12:00-22:00
-      place Pier
-      scene 1: Last orders
-        place: Bar
-        cast: Mara
-        length: 2h
-        light: day
-        shot: 1, 12:30-01:30+1
-      scene 2: Mara sails
-        place: Pier
-        cast: Mara
-        length: 4h
-        light: day
-      scene 3: Jon mends nets
-        place: Pier
-        cast: Jon
-        length: 4h
-        light: day
-      """)
-    expect result.exit_code == 0 and result.stdout == """
-      Overrun
-      3 of 3 scenes in 2 shooting days
-
-      DAY 1: shot 1
-
-      DAY 2
-        Call 09:30, wrap 17:30. Daylight 07:00-18:00. Move from Bar before the call.
-
-        Time         Scene             Place  Light  Cast
-        09:30-13:30  3 Jon mends nets  Pier   day    Jon
-        13:30-17:30  2 Mara sails      Pier   day    Mara
-
-        Actor  Call   Wrap   Scenes
-        Mara   13:30  17:30  2
-        Jon    09:30  13:30  3
-
-      WHO WORKS, WHO WAITS
-        Day   1  2  Works  Waits  Paid    Rate     Pay
-        Mara  W  W      2      0     2  100.00  200.00
-        Jon   .  W      1      0     1  150.00  150.00
-
-        W works    - waits, and is paid    . isn't paid
-
-      COST
-        3 paid days, 0 of them waiting  350.00
-        1 move at 50.00                  50.00
-        Total                           400.00
-
-      """
-  })
-}
-
-test "a change that was made too soon has happened, and it's too late for what it spoiled"
-    with scenarios {
-  with_tool(() => {
-    result = replan("""
-      film Too Soon
-        days: 3
-        done: 1
-      place Flat
-      scene 1: Breakfast
-        place: Flat
-        cast: Mara, Jon
-        length: 2h
-        before: wrecked kitchen, haircut
-      scene 2: Scissors
-        place: Flat
-        cast: Mara
-        length: 2h
-        makes: haircut
-        shot: 1, 10:00-12:00
-      scene 3: The mirror
-        place: Flat
-        cast: Mara
-        length: 2h
-        after: haircut
-      scene 4: The quarrel
-        place: Flat
-        cast: Jon
-        length: 2h
-        makes: wrecked kitchen
-      scene 5: Sweeping up
-        place: Flat
-        cast: Jon
-        length: 2h
-        after: wrecked kitchen
-      """)
-    expect result.exit_code == 1 and result.stdout == """
-      Too Soon
-      2 of 5 scenes in 2 shooting days
-
-      DAY 1: shot 2
-
-      DAY 2
-        Call 07:00, wrap 09:00. Daylight 07:00-18:00.
-
-        Time         Scene         Place  Light  Cast
-        07:00-09:00  3 The mirror  Flat   any    Mara
-
-        Actor  Call   Wrap   Scenes
-        Mara   07:00  09:00  3
-
-      DAY 3: nothing to shoot
-
-      WHO WORKS, WHO WAITS
-        Day   1  2  3  Works  Waits  Paid    Rate     Pay
-        Mara  W  W  .      2      0     2  100.00  200.00
-        Jon   .  .  .      0      0     0  150.00    0.00
-
-        W works    - waits, and is paid    . isn't paid
-
-      COST
-        2 paid days, 0 of them waiting  200.00
-        0 moves at 50.00                  0.00
-        Total                           200.00
-
-      NOT FITTING
-        1 Breakfast    too late, since "haircut" was shot in 2
-        4 The quarrel  held back, since "wrecked kitchen" has to wait for 1
-        5 Sweeping up  needs "wrecked kitchen" from 4, which doesn't fit
-
-      """
-  })
-}
-
-test "when every day is done, the plan is the final bill" with scenarios {
-  with_tool(() => {
-    result = replan("""
-      film Final Bill
-        days: 5
-        done: 5
-        off: 2-3
-        start: 2027-04-12
-      place Flat
-      place Pier
-      scene 1: Waking
-        place: Flat
-        cast: Mara
-        length: 2h
-        shot: 1, 09:00-11:00
-      scene 2: Night boat
-        place: Pier
-        cast: Mara, Jon
-        length: 2h
-        light: night
-        shot: 3, 00:30+1-03:00+1
-      scene 3: Jon comes home
-        place: Flat
-        cast: Jon
-        length: 2h
-        shot: 4, 03:00-04:00
-      scene 4: Gulls
-        place: Pier
-        cast: Mara
-        length: 1h
-      scene 5: The long take
-        place: Pier
-        cast: Jon
-        length: 13h
-      """)
-    expect result.exit_code == 1 and result.stdout == """
-      Final Bill
-      3 of 5 scenes in 3 shooting days
-
-      DAY 1, Mon 12 Apr 2027: shot 1
-
-      DAY 2, Tue 13 Apr 2027: day off
-
-      DAY 3, Wed 14 Apr 2027: shot 2
-
-      DAY 4, Thu 15 Apr 2027: shot 3
-
-      DAY 5, Fri 16 Apr 2027: nothing shot
-
-      WHO WORKS, WHO WAITS
-        Day   1  2  3  4  5  Works  Waits  Paid    Rate     Pay
-        Mara  W  -  W  .  .      2      1     3  100.00  300.00
-        Jon   .  .  W  W  .      2      0     2  150.00  300.00
-
-        W works    - waits, and is paid    . isn't paid
-
-      COST
-        5 paid days, 1 of them waiting  600.00
-        2 moves at 50.00                100.00
-        Total                           700.00
-
-      NOT FITTING
-        4 Gulls          the days when it could be shot are over
-        5 The long take  takes 13h, and the longest day is 12h
-
-      """
-  })
-}
-
-test "a move runs from the recorded wrap, and a place's days may be over" with scenarios {
-  with_tool(() => {
-    result = replan("""
-      film The Van
-        days: 2
-        done: 1
-        rest: 0m
-        move time: 3h
-      place Flat
-      place Pier
-      place Clinic
-        days: 1
-      scene 1: Sleepless
-        place: Flat
-        cast: Mara
-        length: 4h
-        before: haircut
-        shot: 1, 23:00-06:00+1
-      scene 2: Scissors
-        place: Pier
-        cast: Mara
-        length: 2h
-        makes: haircut
-      scene 3: The diagnosis
-        place: Clinic
-        cast: Jon
-        length: 2h
-      """)
-    expect result.exit_code == 1 and result.stdout == """
-      The Van
-      2 of 3 scenes in 2 shooting days
-
-      DAY 1: shot 1
-
-      DAY 2
-        Call 09:00, wrap 11:00. Daylight 07:00-18:00. Move from Flat before the call.
-
-        Time         Scene       Place  Light  Cast
-        09:00-11:00  2 Scissors  Pier   any    Mara
-
-        Actor  Call   Wrap   Scenes
-        Mara   09:00  11:00  2
-
-        ! One-way change in scene 2: haircut. First be sure of the footage for 1.
-
-      WHO WORKS, WHO WAITS
-        Day   1  2  Works  Waits  Paid    Rate     Pay
-        Mara  W  W      2      0     2  100.00  200.00
-        Jon   .  .      0      0     0  150.00    0.00
-
-        W works    - waits, and is paid    . isn't paid
-
-      COST
-        2 paid days, 0 of them waiting  200.00
-        1 move at 50.00                  50.00
-        Total                           250.00
-
-      NOT FITTING
-        3 The diagnosis  the days when it could be shot are over
-
-      """
-  })
-}
-
-test "a record that can't be true is refused at its line" with scenarios {
-  with_tool(() => {
-    film = "film Untrue\ndays: 3\ndone: 2\nplace Flat\n"
-    first = "scene 1\nplace: Flat\nlength: 2h\n"
-    second = "scene 2\nplace: Flat\nlength: 2h\n"
-    expect replan("{film}{first}shot: 3, 09:00-11:00")
-      == refusal("line 14: shot: day 3 isn't over, since the film's \"done\" is 2")
-    expect replan("{film}{first}shot: 1, 23:00-02:00+1\n{second}shot: 2, 01:59-04:00")
-      == refusal("line 18: shot: starts before scene 1 of day 1 ends, at 02:00+1")
-    expect replan("{film}{first}makes: haircut\n{second}after: haircut\nshot: 1, 09:00-11:00")
-      == refusal(
-        "line 19: shot: has to be after \"haircut\" in scene 1, which hadn't been shot by then"
-      )
   })
 }
 

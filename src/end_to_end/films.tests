@@ -1,7 +1,7 @@
 // Writes films for the tests in this folder, which run the whole command. Each function gives one
 // block of the file, and `lines` are any more lines for that block.
 import server/scenarios { CommandResult }
-import ../main { run_on }
+import ../main { refusal, run_on }
 
 pub fn film(title: Str, days: Int, lines: Str = "", daylight: Str = "07:00-18:00") -> Text {
   "film {title}\ndays: {days}\ndaylight: {daylight}\nmove cost: 50\n{lines}"
@@ -23,3 +23,9 @@ pub fn cafe(loan: Str, hours: Str = "07:00-23:00") -> List<Text> {
 }
 
 pub fn plan(blocks: [Text]) -> CommandResult { run_on(blocks.join("\n")) }
+
+// Expects a film to be refused, with the number of the first line that reads `line`.
+pub fn expect_refusal(blocks: [Text], line: Str, message: Str) {
+  index = blocks.join("\n").lines().find(line) else panic("the film has this line")
+  expect plan(blocks) == refusal("line {index + 1}: {message}")
+}
