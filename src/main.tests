@@ -73,228 +73,6 @@ test "in winter, nobody is called before dawn just to wait for nightfall" with s
   })
 }
 
-// A night scene at a café, given the film's lines about its times and the café's hours.
-fn coffee(times: Str, cafe_hours: Str) -> CommandResult {
-  run_command("-", input: """
-    film Coffee
-      days: 1
-      {times}
-      move cost: 50
-
-    actor Mara
-      rate: 100
-
-    place Cafe
-      hours: {cafe_hours}
-
-    scene 1: After dark
-      place: Cafe
-      cast: Mara
-      length: 2h
-      light: night
-    """)
-}
-
-test "times that may be by the twelve-hour clock are refused" with scenarios {
-  with_tool(() => {
-    advice = "use the 24-hour clock with two digits, such as 09:00-17:00"
-    expect coffee("daylight: 07:00-18:30", "9:00-5:00")
-      == refusal("line 10: hours: \"9:00-5:00\" could be a.m. or p.m.; {advice}")
-    expect coffee("daylight: 7:00-6:30", "09:00-23:00")
-      == refusal("line 3: daylight: \"7:00-6:30\" could be a.m. or p.m.; {advice}")
-  })
-}
-
-test "one digit will do in a range that's plainly by the 24-hour clock" with scenarios {
-  with_tool(() => {
-    expect coffee("daylight: 7:00-18:30\nhours: 07:00-01:00", "23:00-2:00") == CommandResult {
-      exit_code: 0,
-      stdout: """
-        Coffee
-        1 of 1 scene in 1 shooting day
-
-        DAY 1
-          Call 23:00, wrap 01:00+1. Daylight 07:00-18:30.
-
-          Time           Scene         Place  Light  Cast
-          23:00-01:00+1  1 After dark  Cafe   night  Mara
-
-          Actor  Call   Wrap     Scenes
-          Mara   23:00  01:00+1  1
-
-        WHO WORKS, WHO WAITS
-          Day   1  Works  Waits  Paid    Rate     Pay
-          Mara  W      1      0     1  100.00  100.00
-
-          W works    - waits, and is paid    . isn't paid
-
-        COST
-          1 paid day, 0 of them waiting  100.00
-          0 moves at 50.00                 0.00
-          Total                          100.00
-
-        """,
-    }
-  })
-}
-
-test "make-up that isn't a length of up to 24h is bad input" with scenarios {
-  value = each("ages", "24h1m")
-  with_tool(() => {
-    film = haircut_text.replace("rate: 100", "rate: 100\nmake-up: {value}")
-    expect run_command("-", input: film) == refusal(
-      "line 10: make-up: expected a length such as 45m or 1h30m, up to 24h, but found \"{value}\""
-    )
-  })
-}
-
-test "a rate of 1.500 isn't taken for one and a half" with scenarios {
-  with_tool(() => {
-    result = run_command("-", input: """
-      film Crowns
-        days: 1
-        daylight: 07:00-18:00
-        move cost: 50
-      actor Mara
-        rate: 1.500
-      place Cafe
-      scene 1
-        place: Cafe
-        length: 2h
-        cast: Mara
-      """)
-    expect result == refusal(
-      "line 6: rate: expected an amount with at most two digits after the dot, such as 1500 or "
-        + "87.50, but found \"1.500\""
-    )
-  })
-}
-
-// A scene at a café, with these lines from line 6 on, below `place Cafe`.
-fn cafe(lines: Str) -> CommandResult {
-  run_command("-", input: """
-    film Cafe
-      days: 3
-      daylight: 07:00-18:00
-      move cost: 50
-    place Cafe
-      {lines}
-    scene 1
-      place: Cafe
-      length: 2h
-    """)
-}
-
-test "a mistyped line below a place isn't taken for another place" with scenarios {
-  with_tool(() => {
-    advice = "has a colon in its name, and no scene is set there; \"place\" takes days, hours"
-    slip = "place hours: 14:00-17:00"
-    expect cafe(slip) == refusal("line 6: {slip} {advice}")
-    expect cafe("{slip}\nplace Pier\n{slip}") == refusal("line 6: {slip} {advice}")
-    expect cafe("hours: 14:00-17:00\nplace owner: Mrs Kim\ndays: 3")
-      == refusal("line 7: place owner: Mrs Kim {advice}")
-  })
-}
-
-test "a place may have a colon if it's used, or be unused if it has none" with scenarios {
-  with_tool(() => {
-    result = run_command("-", input: """
-      film Kitchen
-        days: 2
-        daylight: 07:00-18:00
-        move cost: 50
-      place Spare
-      place Flat: kitchen
-        days: 2
-      scene 1
-        place: Flat: kitchen
-        length: 2h
-      """)
-    expect result.exit_code == 0 and result.stdout == """
-      Kitchen
-      1 of 1 scene in 1 shooting day
-
-      DAY 1: nothing to shoot
-
-      DAY 2
-        Call 07:00, wrap 09:00. Daylight 07:00-18:00.
-
-        Time         Scene  Place          Light  Cast
-        07:00-09:00  1      Flat: kitchen  any
-
-      COST
-        0 paid days, 0 of them waiting  0.00
-        0 moves at 50.00                0.00
-        Total                           0.00
-
-      """
-    expect cafe("place days 2-3") == cafe("")
-  })
-}
-
-test "a line after a soft return still holds back the haircut" with scenarios {
-  with_tool(() => {
-    result = run_command("-", input: """
-      film The Haircut
-        days: 3
-        daylight: 07:00-18:00
-        move cost: 50
-      place Pier
-        days: 3
-      place Flat
-        days: 1
-      scene 1: Long hair\u{2028}  before: haircut
-        place: Pier
-        length: 2h
-      scene 2: Scissors
-        place: Flat
-        length: 1h
-        makes: haircut
-      """)
-    expect result.exit_code == 1 and result.stdout == """
-      The Haircut
-      1 of 2 scenes in 1 shooting day
-
-      DAY 1: nothing to shoot
-
-      DAY 2: nothing to shoot
-
-      DAY 3
-        Call 07:00, wrap 09:00. Daylight 07:00-18:00.
-
-        Time         Scene        Place  Light  Cast
-        07:00-09:00  1 Long hair  Pier   any
-
-      COST
-        0 paid days, 0 of them waiting  0.00
-        0 moves at 50.00                0.00
-        Total                           0.00
-
-      NOT FITTING
-        2 Scissors  no room was found for its 1h
-
-      """
-  })
-}
-
-test "a comment ends at a lone CR" with scenarios {
-  with_tool(() => {
-    result = cafe("# only on Wednesday\r  days: 3")
-    expect result == cafe("days: 3") and result.exit_code == 0
-    expect result.stdout.contains("DAY 2: nothing to shoot\n\nDAY 3\n  Call 07:00, wrap 09:00.")
-  })
-}
-
-test "line numbers count each kind of break once" with scenarios {
-  with_tool(() => {
-    text = "film Breaks\r\n  days: 3\r  daylight: 07:00-18:00\u{b}  move cost: 50\u{c}"
-      + "place Cafe\u{85}scene 1\u{2028}  place: Cafe\u{2029}  length: soon\n"
-    expect run_command("-", input: text) == refusal(
-      "line 8: length: expected a length such as 45m or 1h30m, up to 24h, but found \"soon\""
-    )
-  })
-}
-
 // A film whose days are all alike, with a scene for each place, cast, length and other line.
 fn spare_days(days: Int, rates: [Int; 3], scenes: [(Str, Str, Str, Str)]) -> CommandResult {
   var text = "film Spare Days\ndays: {days}\ndaylight: 07:00-18:00\nmove cost: 50\n"

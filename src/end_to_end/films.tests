@@ -18,8 +18,12 @@ pub fn scene(name: Str, at: Str, length: Str, cast: Str = "", lines: Str = "") -
 }
 
 // A film with one two-hour scene, at a café that has these lines below it.
-pub fn cafe(loan: Str, hours: Str = "07:00-23:00") -> List<Text> {
-  [film("Cafe", days: 5, lines: "hours: {hours}"), place("Cafe", loan), scene("1", "Cafe", "2h")]
+pub fn cafe(loan: Str, hours: Str = "07:00-23:00", daylight: Str = "07:00-18:00") -> List<Text> {
+  [
+    film("Cafe", days: 5, lines: "hours: {hours}", daylight: daylight),
+    place("Cafe", loan),
+    scene("1", "Cafe", "2h"),
+  ]
 }
 
 pub fn plan(blocks: [Text]) -> CommandResult { run_on(blocks.join("\n")) }
