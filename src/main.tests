@@ -1,8 +1,12 @@
-// These tests run the real main on a simulated machine.
+// These tests run the real main on a simulated machine, and try its options, files and exit codes.
+// Those in end_to_end/ use `run_on` to try the rules, with a file for each topic.
 import server/scenarios { CommandResult, run_command, start_command, write_file }
 import ./packer
 import ./samples { haircut_text }
 
+with scenarios
+
+// For a test that needs a disk, on which the sample film is the file `haircut`.
 fn with_tool(scene: fn()) {
   scenarios.run(main, autostart: false, files: [("haircut", haircut_text)], scene)
 }
@@ -18,7 +22,7 @@ pub fn refusal(message: Str) -> CommandResult {
   CommandResult { exit_code: 2, stderr: "shoot: {message}\n" }
 }
 
-test "a film is read from a file or from standard input" with scenarios {
+test "a film is read from a file or from standard input" {
   with_tool(() => {
     result = run_command("haircut")
     expect result.exit_code == 0 and result.stderr == "" and result.stdout.contains("2 Scissors")
@@ -28,105 +32,10 @@ test "a film is read from a file or from standard input" with scenarios {
   })
 }
 
-test "the exit code is 1 if a scene doesn't fit" with scenarios {
-  with_tool(() => {
-    result = run_command("-", input: haircut_text.replace("3h", "13h"))
-    expect result.exit_code == 1 and result.stdout.contains("3 of 4 scenes")
-    expect result.stdout.contains("NOT FITTING\n  3 Short hair")
-  })
-}
-
-test "nobody is called just to wait for nightfall" with scenarios {
-  with_tool(() => {
-    result = run_command("-", input: """
-      film Dusk
-        days: 1
-        daylight: 07:00-18:00
-        move cost: 0
-      actor Mara
-        rate: 100
-      place Pier
-      scene 1
-        place: Pier
-        cast: Mara
-        length: 2h
-        light: day
-      scene 2
-        place: Pier
-        cast: Mara
-        length: 1h
-        light: night
-      """)
-    expect result.stdout.contains("Call 16:00, wrap 19:00.")
-    expect result.stdout.contains("Mara   16:00  19:00  1, 2\n")
-  })
-}
-
-test "in winter, nobody is called before dawn just to wait for nightfall" with scenarios {
-  with_tool(() => {
-    var text = "film Winter\ndays: 1\ndaylight: 08:00-16:00\nmove cost: 0\nplace Pier\n"
-    for number in 1..=2 {
-      text.add("scene {number}\nplace: Pier\nlength: 1h\nlight: night\n")
-    }
-
-    expect run_command("-", input: text).stdout.contains("Call 16:00, wrap 18:00.")
-  })
-}
-
-// A film whose days are all alike, with a scene for each place, cast, length and other line.
-fn spare_days(days: Int, rates: [Int; 3], scenes: [(Str, Str, Str, Str)]) -> CommandResult {
-  var text = "film Spare Days\ndays: {days}\ndaylight: 07:00-18:00\nmove cost: 50\n"
-  for at, name in ["A", "B", "C"] { text.add("actor {name}\nrate: {rates[at]}\n") }
-  text.add("place P\nplace Q\nplace R\n")
-  for at, (place, cast, length, other) in scenes {
-    text.add("scene {at + 1}\nplace: {place}\ncast: {cast}\nlength: {length}\n{other}\n")
-  }
-
-  run_command("-", input: text)
-}
-
-fn days_with_a_call(plan: Str) -> List<Int> {
-  plan.lines().filter_map(line => (try line.strip_prefix("DAY ")).to_int())
-}
-
-test "spare days are left at the end of the shoot, and not before or within it" with scenarios {
-  with_tool(() => {
-    result = spare_days(
-      60,
-      [100, 80, 130],
-      [
-        ("R", "", "8h", "before: haircut"),
-        ("P", "", "8h", ""),
-        ("P", "B, C", "8h", ""),
-        ("R", "B", "8h", ""),
-        ("Q", "B, C", "8h", ""),
-        ("R", "A, B", "8h", ""),
-        ("Q", "A", "8h", "makes: haircut"),
-      ],
-    )
-    expect result.exit_code == 0 and result.stdout.ends_with(" 960.00\n")
-    expect days_with_a_call(result.stdout) == [1, 2, 3, 4, 5, 6, 7]
-  })
-}
-
-test "a shoot whose days are all alike starts on day 1" with scenarios {
-  with_tool(() => {
-    result = spare_days(
-      30,
-      [100, 100, 100],
-      [
-        ("R", "A, B", "4h", ""),
-        ("R", "A, B", "3h", ""),
-        ("R", "B", "8h", ""),
-        ("Q", "C", "8h", ""),
-        ("P", "", "8h", ""),
-        ("P", "A", "6h", ""),
-        ("R", "", "4h", ""),
-      ],
-    )
-    expect result.exit_code == 0 and result.stdout.ends_with(" 600.00\n")
-    expect days_with_a_call(result.stdout) == [1, 2, 3, 4, 5]
-  })
+test "the exit code is 1 if a scene doesn't fit" {
+  result = run_on(haircut_text.replace("3h", "13h"))
+  expect result.exit_code == 1 and result.stdout.contains("3 of 4 scenes")
+  expect result.stdout.contains("NOT FITTING\n  3 Short hair")
 }
 
 // Each scene fills a day. The first draft makes Mara wait, and many orders are equally cheap.
@@ -140,7 +49,7 @@ fn film_with_ties() -> Text {
   text
 }
 
-test "a seed gives its own plan every time, and the usual one is 1" with scenarios {
+test "a seed gives its own plan every time, and the usual one is 1" {
   with_tool(() => {
     write_file("ties", film_with_ties())
     usual = run_command("ties")
@@ -151,7 +60,7 @@ test "a seed gives its own plan every time, and the usual one is 1" with scenari
   })
 }
 
-test "bad input is refused, and nothing is planned" with scenarios {
+test "bad input is refused, and nothing is planned" {
   with_tool(() => {
     expect run_command("x") == refusal("\"x\": no such file or folder")
     expect run_command("-", input: haircut_text.replace("night", "dusk"))
@@ -172,7 +81,7 @@ test "a damaged file is planned or refused" (position: u16, new_byte: u8?) {
   _ = report.whole(schedule.approve(film, packer.first_draft(film)))
 }
 
-test "a reader that goes away ends the tool with 141" with scenarios {
+test "a reader that goes away ends the tool with 141" {
   with_tool(() => {
     process = start_command("haircut")
     process.close_output()
