@@ -148,6 +148,7 @@ test "any price is read as it's written, unless its dot may mark thousands" (who
 }
 
 expect read_price("rate", "1500") == 1500
+expect read_price(each("rate", "move cost"), "1.5e3") == 1500
 expect read_film(settings + "rest: 1.30h").rest == 78
 expect read_film(settings + "rest: 1.500h").rest == 90
 

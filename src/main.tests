@@ -12,9 +12,9 @@ fn with_tool(scene: fn()) {
 }
 
 // Runs the command on a film that's given as standard input.
-pub fn run_on(text: Str) -> CommandResult {
+pub fn run_on(text: Str, options: Str = "") -> CommandResult {
   var result = CommandResult {}
-  with_tool(() => { result = run_command("-", input: text) })
+  with_tool(() => { result = run_command("- {options}".trim(), input: text) })
   result
 }
 

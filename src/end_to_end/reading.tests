@@ -160,3 +160,77 @@ test "line numbers count each kind of break once" {
     "line 8: length: expected a length such as 45m or 1h30m, up to 24h, but found \"soon\""
   )
 }
+
+test "blocks come in any order, and their words and names in any case" {
+  text = """
+    Scene 12A: Waiting
+    Place: PIER
+    Cast: ZOÉ
+    Length: 1.5h
+    Light: Day
+    place Pier
+    actor Zoé
+    rate: 87.5
+    {film("Any Order", days: 1)}
+    """
+  result = run_on(text, options: "--effort 2 --seed 7")
+  expect result.exit_code == 0 and result.stdout == """
+    Any Order
+    1 of 1 scene in 1 shooting day
+
+    DAY 1
+      Call 07:00, wrap 08:30. Daylight 07:00-18:00.
+
+      Time         Scene        Place  Light  Cast
+      07:00-08:30  12A Waiting  Pier   day    Zoé
+
+      Actor  Call   Wrap   Scenes
+      Zoé    07:00  08:30  12A
+
+    WHO WORKS, WHO WAITS
+      Day  1  Works  Waits  Paid   Rate    Pay
+      Zoé  W      1      0     1  87.50  87.50
+
+      W works    - waits, and is paid    . isn't paid
+
+    COST
+      1 paid day, 0 of them waiting  87.50
+      0 moves at 50.00                0.00
+      Total                          87.50
+
+    """
+}
+
+test "a Turkish dotless i doesn't match its capital" {
+  expect_refusal(
+    cafe("") + [actor("Işık", "100"), scene("2", "Cafe", "1h", "IŞIK")],
+    line: "cast: IŞIK",
+    message: "cast: there's no \"actor IŞIK\" in the file",
+  )
+}
+
+test "changes that go in a circle are refused at the first of their scenes" {
+  expect_refusal(
+    [
+      film("Circle", days: 2),
+      place("Flat"),
+      scene("1", "Flat", "1h", lines: "makes: fire\nbefore: haircut"),
+      scene("2", "Flat", "1h", lines: "makes: haircut\nbefore: fire"),
+    ],
+    line: "scene 1",
+    message: "the one-way changes go in a circle: scene 1 must follow scene 2 must follow scene 1",
+  )
+}
+
+test "a misspelled change is refused" {
+  expect_refusal(
+    [
+      film("Slip", days: 2),
+      place("Flat"),
+      scene("1", "Flat", "1h", lines: "makes: haircut"),
+      scene("2", "Flat", "1h", lines: "before: harcut"),
+    ],
+    line: "before: harcut",
+    message: "before: no scene has \"makes: harcut\"",
+  )
+}

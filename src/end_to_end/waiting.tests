@@ -26,6 +26,44 @@ test "in winter, nobody is called before dawn just to wait for nightfall" {
   expect result.stdout.contains("Call 16:00, wrap 18:00.")
 }
 
+test "a day scene and a move end just as the night scene can start" {
+  result = plan([
+    film("Dusk", days: 1),
+    actor("Mara", "100"),
+    place("Flat"),
+    place("Pier"),
+    scene("1: Lamps", "Flat", "1h", "Mara", "light: night"),
+    scene("2: Gulls", "Pier", "2h", "Mara", "light: day"),
+  ])
+  expect result.exit_code == 0 and result.stdout == """
+    Dusk
+    2 of 2 scenes in 1 shooting day
+
+    DAY 1
+      Call 15:00, wrap 19:00. Daylight 07:00-18:00.
+
+      Time         Scene    Place  Light  Cast
+      15:00-17:00  2 Gulls  Pier   day    Mara
+      17:00-18:00  (move)   Flat
+      18:00-19:00  1 Lamps  Flat   night  Mara
+
+      Actor  Call   Wrap   Scenes
+      Mara   15:00  19:00  2, 1
+
+    WHO WORKS, WHO WAITS
+      Day   1  Works  Waits  Paid    Rate     Pay
+      Mara  W      1      0     1  100.00  100.00
+
+      W works    - waits, and is paid    . isn't paid
+
+    COST
+      1 paid day, 0 of them waiting  100.00
+      1 move at 50.00                 50.00
+      Total                          150.00
+
+    """
+}
+
 // They're always lent, so all days are alike.
 const places: List<Text> = [place("P"), place("Q"), place("R")]
 
