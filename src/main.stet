@@ -5,6 +5,7 @@ import cli
 import io
 import system
 import ./breakdown
+import ./effort
 import ./empty_days
 import ./report
 import ./schedule
@@ -38,7 +39,7 @@ fn main() -> u8 {
   // The search follows the options, and what's approved is its plan, tightened.
   claim before search.best_shots(searched, given_steps, given_seed) {
     any cli.read<Options>(_, _, _, _, _) returned given {
-      given_seed == given.seed and given_steps == search.usual_steps(searched) * given.effort
+      given_seed == given.seed and given_steps == effort.usual_steps(searched) * given.effort
     }
   }
 
@@ -55,7 +56,7 @@ fn main() -> u8 {
   text = input.utf8() else return stop(:bad_input, "the file has to be plain text, in UTF-8")
   film = breakdown.read_film(text) catch e { return stop(:bad_input, "line {e.line}: {e.message}") }
 
-  steps = search.usual_steps(film) * options.effort
+  steps = effort.usual_steps(film) * options.effort
   shots = empty_days.tighten(film, search.best_shots(film, steps, options.seed))
   plan = schedule.approve(film, shots) catch rule { panic("the planner broke a rule: {rule}") }
   io.with_stdout(add => add(report.whole(plan))) catch e {

@@ -141,27 +141,6 @@ fn best_of(film: Film, start: Found, seed: Int, run: pure fn(Int, edit Search)) 
   results.min_by(result => result.score) else panic("there's at least one search")
 }
 
-// Roughly the work of packing and scoring one order.
-fn work_per_step(film: Film) -> Int {
-  scenes = film.scenes.size
-  appearances = film.scenes.sum(scene => Int(scene.cast.size))
-  waits = film.changes.sum(change => change.before.size + change.after.size)
-
-  // Each scene that's offered to a full day makes the packer time that day again. However many days
-  // there are, short scenes crowd into a few, since that saves pay.
-  left = film.scenes_left()
-  even_share = left.size / max(film.calendar.days_left().size, 1)
-  crowds = left.sum(id => (film.longest_day / film.scenes[id].length).clamp(even_share, left.size))
-  retiming = crowds / 5
-  film.calendar.days + film.actors.size + 3 * scenes + appearances + waits + retiming
-}
-
-// More scenes need more steps, up to a few seconds' work.
-pub fn usual_steps(film: Film) -> Int {
-  scenes = film.scenes_left().size
-  min(500 * scenes * scenes, 200_000_000 / work_per_step(film))
-}
-
 // If all the scenes can just fit, it helps to favor the long ones, which are the hardest to fit
 // later. If they can't, it helps to favor the short ones. So half of the searches do each.
 fn hourly_bonus_of(search: Int) -> F64 {
