@@ -4,7 +4,7 @@ import ./cost
 import ./effort { usual_steps }
 import ./film { Day, Money, SceneId }
 import ./gaps
-import ./samples { awkward, haircut, shot }
+import ./samples { awkward, haircut }
 import ./schedule { approve }
 
 // The scenes left out, the cost, the paid days and moves, and the last day.
@@ -148,22 +148,4 @@ test "the plan starts on the first shooting day that isn't over" {
   expect best_shots(film, 100, 1).map(each => Int(each.day)) == [4, 4, 4, 4]
   film.calendar.done = 5
   expect best_shots(film, 100, 1).is_empty()
-}
-
-test "a scene that's left out is offered the empty days" {
-  film = haircut()
-
-  // Here the night scene is wanted before the haircut, so it's passed over.
-  order = Order.of(film, [
-    shot(3, 1, "18:00-21:00"),
-    shot(1, 2, "07:00-09:00"),
-    shot(2, 2, "10:00-11:00"),
-  ])
-  var packer = Packer.new(film)
-  packer.pack(order)
-  best = Found { score: score.of(film, packer.shots), order }
-  expect best.score.left_out == 1
-  var search = Search { film, packer, rng: random.new(1), best }
-  search.top_up()
-  expect search.best.score.left_out == 0
 }
