@@ -1,6 +1,7 @@
 // The ways in which one searcher can better a plan. Whichever it tries, it keeps the best order
 // that it has seen. search.stet says which are tried, in what order and for how long.
 import random { Rng }
+import ./annealing { Walk }
 import ./drafter { Drafter }
 import ./film { Film }
 import ./order { Order }
@@ -27,11 +28,6 @@ fn Searcher.try_order(edit self, order: Order) -> Score {
   found
 }
 
-// Whether to keep a change that made things worse by this much.
-fn Searcher.accepts(edit self, rise: F64, temperature: F64) -> Bool {
-  rise <= 0.0 or @rng.float() < (-rise / temperature).exp()
-}
-
 // Counts the scenes that were just packed, with a bonus for each hour of them. The hours spent
 // moving count against it, since they could hold another scene.
 fn Searcher.fullness(self, hourly_bonus: F64) -> F64 {
@@ -49,22 +45,15 @@ fn Searcher.fullness(self, hourly_bonus: F64) -> F64 {
 
 // Looks for room for more scenes, at any cost.
 pub fn Searcher.fit_more(edit self, steps: Int, hourly_bonus: F64) {
-  var current = copy @best.order, candidate = copy @best.order
-  @packer.pack(current)
-  var fullness = @fullness(hourly_bonus), temperature = 0.2
-  cooling = 0.05.pow(1.0 / F64(steps))
+  var walk = Walk.new(@best.order, steps, 0.2, 0.05)
+  @packer.pack(@best.order)
+  var fullness = @fullness(hourly_bonus)
   for _ in 0..steps {
     if @best.score.left_out == 0 { return }
-    candidate.copy_from(current)
-    candidate.vary(@film, edit @rng)
-    _ = @try_order(candidate)
+    walk.propose(@film, edit @rng)
+    _ = @try_order(walk.candidate)
     next = @fullness(hourly_bonus)
-    if @accepts(fullness - next, temperature) {
-      swap(edit current, edit candidate)
-      fullness = next
-    }
-
-    temperature *= cooling
+    if walk.decide(fullness - next, edit @rng) { fullness = next }
   }
 }
 
@@ -87,26 +76,20 @@ fn price_range(film: Film) -> (F64, F64) {
 // Lowers the cost. On the way it may leave out scenes, for a fine that rises until they're back.
 pub fn Searcher.cut_cost(edit self, steps: Int, heat: F64) {
   (lowest, highest) = price_range(@film)
-  var current = copy @best.order, candidate = copy @best.order, now = @best.score
-  var temperature = heat * highest, fine = 40.0 * highest
-  cooling = (lowest / 30.0 / temperature).pow(1.0 / F64(steps))
+  temperature = heat * highest
+  var walk = Walk.new(@best.order, steps, temperature, lowest / 30.0 / temperature)
+  var now = @best.score, fine = 40.0 * highest
   for step in 0..steps {
-    candidate.copy_from(current)
-    candidate.vary(@film, edit @rng)
-    next = @try_order(candidate)
+    walk.propose(@film, edit @rng)
+    next = @try_order(walk.candidate)
     rise = fine * F64(next.left_out - now.left_out)
       + F64(next.cents - now.cents)
       + lowest / 10.0 * F64(next.days_and_moves - now.days_and_moves)
       + lowest / 100.0 * F64(next.last_day - now.last_day)
-    if @accepts(rise, temperature) {
-      swap(edit current, edit candidate)
-      now = next
-    }
-
-    temperature *= cooling
+    if walk.decide(rise, edit @rng) { now = next }
     if step % 100 == 0 {
       fine *= if now.left_out > @best.score.left_out { 1.02 } else { 0.98 }
-      fine = fine.clamp(temperature, 10000.0 * highest)
+      fine = fine.clamp(walk.temperature, 10000.0 * highest)
     }
   }
 }
