@@ -47,9 +47,9 @@ pub fn Packer.start_afresh(edit self) {
 // Starts afresh, and shoots each scene on the day that an order wants, or not at all.
 pub fn Packer.pack(edit self, order: Order) {
   @start_afresh()
-  for at, scenes in order.days {
+  for slot, scenes in order.days {
     if scenes.is_empty() { continue }
-    @start_day(@days_left[at])
+    @start_day(@days_left[slot])
     for scene in scenes { _ = @add(scene) }
   }
 }

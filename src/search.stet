@@ -4,7 +4,7 @@
 // 3. Cut the cost, roaming widely.
 // 4. Polish that, and offer each day the scenes that are still left out.
 // searcher.stet does the work of each stage, and effort.stet says how many steps a film gets.
-// A change to any number in these modules changes the plan that a seed gives.
+// A change to any number in these modules can change the plan that a seed gives.
 import random
 import ./film { Film, Shot }
 import ./order { Order }

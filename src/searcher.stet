@@ -125,11 +125,11 @@ pub fn Searcher.cut_cost(edit self, steps: Int, heat: F64) {
 // even a day that's empty.
 pub fn Searcher.top_up(edit self) {
   var candidate = copy @best.order
-  for day in 0..candidate.days.size {
+  for slot in 0..candidate.days.size {
     if @best.score.left_out == 0 { return }
     candidate.copy_from(@best.order)
     @packer.pack(candidate)
-    candidate.gather(day, scene => not @packer.has_shot(scene))
+    candidate.gather(slot, scene => not @packer.has_shot(scene))
     _ = @try_order(candidate)
   }
 }
