@@ -1,10 +1,38 @@
-// Drafts whole plans, giving each day to the scenes that can least afford to wait. If a change has
-// to be made by the end of a loan, dozens of scenes may have to move ahead of it before any more
-// fit, and the search's small steps can't find that.
+// Drafts whole plans from nothing, for the search to improve. There are two kinds. Every search
+// starts from `first_draft`, which is quick. Only if small steps from there leave scenes out does
+// it turn to a Drafter, whose drafts cost far more, and differ each time.
 import random { Rng }
 import ./film { Day, Film, PlaceId, SceneId, Shot }
 import ./packer { Packer }
 
+// Offers the scenes again and again, since adding one can free another that waits for it.
+fn add_all_that_fit(edit packer: Packer, scenes: [SceneId]) {
+  loop {
+    before = packer.shots.size
+    for scene in scenes { _ = packer.add(scene) }
+    if packer.shots.size == before { return }
+  }
+}
+
+// Fills each day in turn, a place at a time, with no thought for the actors' pay.
+pub fn first_draft(film: Film) -> List<Shot> {
+  all = film.scenes_left().sorted_by(id => Int(film.scenes[id].place))
+
+  // A night scene that went in first would use up the day.
+  by_day = all.filter(id => film.scenes[id].light != :night)
+  var packer = Packer.new(film)
+  for day in film.calendar.days_left() {
+    packer.start_day(day)
+    add_all_that_fit(edit packer, by_day)
+    add_all_that_fit(edit packer, all)
+  }
+
+  packer.shots
+}
+
+// Gives each day to the scenes that can least afford to wait. If a change has to be made by the end
+// of a loan, dozens of scenes may have to move ahead of it before any more fit, and the search's
+// small steps can't find that.
 pub type Drafter {
   film: read Film,
   packer: Packer,

@@ -1,8 +1,8 @@
 import random
 import ./arbitrary { any_film }
 import ./breakdown
+import ./drafter { first_draft }
 import ./film { Day }
-import ./packer { first_draft }
 
 // Hundreds of two-minute shots, which two days can hold.
 fn shot_list(days: Int) -> Film {

@@ -1,9 +1,10 @@
 import random
 import ./arbitrary { any_film }
 import ./clock
+import ./drafter { first_draft }
 import ./film { Day }
 import ./order { Order }
-import ./packer { Packer, first_draft }
+import ./packer { Packer }
 import ./samples { awkward, begun, haircut, shot, with_make_up }
 import ./schedule { approve }
 

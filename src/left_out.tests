@@ -1,14 +1,14 @@
 import ./arbitrary { any_film, with_record }
 import ./breakdown
+import ./drafter
 import ./film { Change, Shot }
-import ./packer
 import ./samples { begun, haircut_text, shot }
 import ./schedule { approve }
 
 // The list for the sample film, with one piece of its text replaced.
 fn list_with(piece: Str, replacement: Str) -> Text {
   film = breakdown.read_film(haircut_text.replace(piece, replacement))
-  list(approve(film, packer.first_draft(film)))
+  list(approve(film, drafter.first_draft(film)))
 }
 
 test "a scene that doesn't fit holds back the change, and the scenes after that" {
@@ -46,7 +46,7 @@ test "a scene's days may be over, which is said ahead of what it waits for" {
 test "being too late for a change comes ahead of any other reason" {
   var film = begun(each(1, 4), [shot(2, 1, "09:00-10:00"), shot(4, 1, "11:00-12:00")])
   film.scenes[0].length = each(2 * 60, 13 * 60)
-  expect list(approve(film, packer.first_draft(film)))
+  expect list(approve(film, drafter.first_draft(film)))
     == "NOT FITTING\n  1 Long hair  too late, since \"haircut\" was shot in 2\n"
 }
 
@@ -111,7 +111,7 @@ test "a scene's days are called over only if they are, and no other reason chang
 
 test "a scene is called held back only if it waits for one that doesn't fit" (seed: u32) {
   film = any_film(seed, 12, 3)
-  schedule = approve(film, packer.first_draft(film))
+  schedule = approve(film, drafter.first_draft(film))
   missing = schedule.left_out()
   for scene in missing {
     is_waiting = film.prerequisites()[scene].any(earlier => missing.has(earlier))

@@ -1,7 +1,7 @@
 // These tests run the real main on a simulated machine, and try its options, files and exit codes.
 // Those in end_to_end/ use `run_on` to try the rules, with a file for each topic.
 import server/scenarios { CommandResult, run_command, start_command, write_file }
-import ./packer
+import ./drafter
 import ./samples { haircut_text }
 
 with scenarios
@@ -78,7 +78,7 @@ test "a damaged file is planned or refused" (position: u16, new_byte: u8?) {
   index = Int(position) % input.size
   if new_byte is some(byte) { input[index] = byte } else { input.truncate(index) }
   film = breakdown.read_film(input.utf8_lossy()) catch _ { return }
-  _ = report.whole(schedule.approve(film, packer.first_draft(film)))
+  _ = report.whole(schedule.approve(film, drafter.first_draft(film)))
 }
 
 test "a reader that goes away ends the tool with 141" {

@@ -1,6 +1,7 @@
 import ./arbitrary { any_film, with_record }
+import ./drafter { first_draft }
 import ./gaps
-import ./packer { Packer, first_draft }
+import ./packer { Packer }
 import ./samples { awkward }
 import ./schedule { approve }
 

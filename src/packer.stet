@@ -1,4 +1,6 @@
-// Packs scenes into days in the order that it's offered them, each as early as the rules allow.
+// Times scenes within the rules, one day after another, each as early as it can be. Its caller
+// chooses the scenes and their days. `add` and `pack` keep the order that they're given, while
+// `insert` also chooses where in the day a scene goes.
 // Its shots begin with the record, and it's only offered scenes from `Film.scenes_left`.
 import ./clock { Time, minutes_per_day }
 import ./film { ActorId, Day, Film, SceneId, Shot }
@@ -79,7 +81,7 @@ pub fn Packer.start_day(edit self, day: Day) {
 }
 
 // Adds a scene to the end of the current day. If there's no way to, it changes nothing.
-fn Packer.add(edit self, scene: SceneId) -> Bool {
+pub fn Packer.add(edit self, scene: SceneId) -> Bool {
   if not @is_ready(scene) { return false }
   @shots.push(@earliest_shot(scene, @shots.size, 0) else return false)
 
@@ -174,29 +176,4 @@ fn Packer.has_wait(self) -> Bool {
   }
 
   false
-}
-
-// Offers the scenes again and again, since adding one can free another that waits for it.
-fn Packer.add_all_that_fit(edit self, scenes: [SceneId]) {
-  loop {
-    before = @shots.size
-    for scene in scenes { _ = @add(scene) }
-    if @shots.size == before { return }
-  }
-}
-
-// Fills each day in turn, a place at a time, with no thought for the actors' pay.
-pub fn first_draft(film: Film) -> List<Shot> {
-  all = film.scenes_left().sorted_by(id => Int(film.scenes[id].place))
-
-  // A night scene that went in first would use up the day.
-  by_day = all.filter(id => film.scenes[id].light != :night)
-  var packer = Packer.new(film)
-  for day in film.calendar.days_left() {
-    packer.start_day(day)
-    packer.add_all_that_fit(by_day)
-    packer.add_all_that_fit(all)
-  }
-
-  packer.shots
 }

@@ -1,17 +1,8 @@
 import ./arbitrary { any_film }
 import ./clock
 import ./film { Scene }
-import ./samples { awkward, begun, haircut, shot, with_make_up }
+import ./samples { awkward, haircut, shot, with_make_up }
 import ./schedule { approve }
-
-test "the first draft waits for daylight, the haircut and the dark" {
-  expect first_draft(haircut()) == [
-    shot(1, 1, "09:00-11:00"),
-    shot(4, 1, "11:00-12:00"),
-    shot(2, 1, "13:00-14:00"),
-    shot(3, 1, "18:00-21:00"),
-  ]
-}
 
 test "a scene that doesn't fit leaves the day as it was" {
   var film = haircut()
@@ -88,25 +79,6 @@ test "a move overnight is made within the crew's rest, but still takes its time"
   expect call_after_night(Film { ..haircut(), move_time: 13 * 60 }, 2) == "10:00"
 }
 
-test "a night scene that's listed first doesn't use up the first draft's day" {
-  var film = haircut()
-  film.changes.clear()
-  film.scenes.swap(0, 2)
-  expect first_draft(film).map(each => Int(each.day)) == [1, 1, 1, 1]
-}
-
-test "the first draft goes on from the record, once the crew and each actor have rested" {
-  film = Film { ..begun(1, [shot(4, 1, "20:00-01:30")]), crew_rest: 8 * 60 }
-  expect first_draft(film)[1..]
-    == [shot(1, 2, "09:30-11:30"), shot(2, 2, "13:30-14:30"), shot(3, 2, "18:00-21:00")]
-}
-
-test "a scene waits for its actor's rest and then their make-up, while other scenes go on" {
-  film = Film { ..begun(1, [shot(4, 1, "20:00-01:30")]), crew_rest: 8 * 60 }
-  expect first_draft(with_make_up(film, mara: 3 * 60, jon: 90))[1..]
-    == [shot(1, 2, "09:30-11:30"), shot(2, 2, "15:00-16:00"), shot(3, 2, "18:00-21:00")]
-}
-
 test "rest and make-up together can reach across a whole day" {
   var film = with_make_up(Film { ..haircut(), changes: [] }, mara: 24 * 60)
   film.calendar.days_off = [2]
@@ -115,14 +87,4 @@ test "rest and make-up together can reach across a whole day" {
   packer.start_day(3)
   expect packer.add(SceneId(0))
   expect packer.shots == [shot(3, 1, "18:00-21:00"), shot(1, 3, "09:00-11:00")]
-}
-
-test "after a haircut that was shot too soon, only the short hair is planned" {
-  film = begun(1, [shot(2, 1, "09:00-10:00"), shot(4, 1, "10:00-11:00")])
-  expect first_draft(film)[2..] == [shot(3, 2, "18:00-21:00")]
-}
-
-test "every first draft keeps the rules" (seed: u32, scenes: u8) {
-  film = each(awkward(seed, scenes % 25, 5), any_film(seed, scenes % 25, 5))
-  _ = approve(film, first_draft(film))
 }

@@ -1,6 +1,6 @@
 import ./arbitrary { any_film }
 import ./cost
-import ./packer { first_draft }
+import ./drafter { first_draft }
 import ./samples { haircut, shot }
 import ./schedule { approve }
 

@@ -6,9 +6,10 @@
 // searcher.stet does the work of each stage, and effort.stet says how many steps a film gets.
 // A change to any number in these modules can change the plan that a seed gives.
 import random
+import ./drafter { first_draft }
 import ./film { Film, Shot }
 import ./order { Order }
-import ./packer { Packer, first_draft }
+import ./packer { Packer }
 import ./score
 import ./searcher { Found, Searcher }
 
