@@ -1,7 +1,7 @@
 // No coming day is left empty if the rest of the shoot could simply move up a day.
-import ./film { Day, Film, Shot, max_days }
+import ./film { Day, Film, Shot, gap, max_days }
 import ./gaps
-import ./schedule { can_be_shot, cuts_rest, gap, keeps_rules }
+import ./schedule { can_be_shot, cuts_rest, keeps_rules }
 
 // A day's last wrap, its rest and the next make-up can reach into the third day after it.
 const reach = 3

@@ -73,6 +73,14 @@ pub data Film {
   record: List<Shot> = [],  // what was shot on the days that are over, in the order shot
 }
 
+// Puts the times of all days on one scale.
+pub fn moment(day: Day, time: Time) -> Int { day * minutes_per_day + time }
+
+// The minutes from the end of one shot to the start of another, or less than 0 if it starts sooner.
+pub fn gap(first: Shot, second: Shot) -> Int {
+  moment(second.day, second.start) - moment(first.day, first.end)
+}
+
 pub fn Scene.name(self) -> Text {
   if @title.is_empty() { @label } else { "{@label} {@title}" }
 }

@@ -1,9 +1,8 @@
 // The packer starts each scene as early as it can, which may leave everyone waiting for nightfall.
 // This moves each day's scenes later, to make the day as short as the rules allow. Days that are
 // over stay as they were.
-import ./film { ActorId, Film, SceneId, Shot }
+import ./film { ActorId, Film, SceneId, Shot, moment }
 import ./openings { Openings }
-import ./packer { moment }
 
 // Goes through the days from last to first, and keeps what the later days need.
 type Closer {

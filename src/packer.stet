@@ -2,8 +2,7 @@
 // chooses the scenes and their days. `add` and `pack` keep the order that they're given, while
 // `insert` also chooses where in the day a scene goes.
 // Its shots begin with the record, and it's only offered scenes from `Film.scenes_left`.
-import ./clock { Time, minutes_per_day }
-import ./film { ActorId, Day, Film, SceneId, Shot }
+import ./film { ActorId, Day, Film, SceneId, Shot, moment }
 import ./openings { Openings }
 import ./order { Order }
 
@@ -18,9 +17,6 @@ pub type Packer {
   first_today: Size = 0,  // where this day starts in `shots`
   pub readonly shots: List<Shot> = [],
 }
-
-// Puts the times of all days on one scale.
-pub fn moment(day: Day, time: Time) -> Int { day * minutes_per_day + time }
 
 pub fn Packer.new(film: Film) -> Packer {
   var packer = Packer {

@@ -1,8 +1,7 @@
 // Reads what has been shot from the scenes' `shot` lines, and refuses a record that can't be true.
 import ./blocks { Block }
 import ./clock
-import ./film { DaysDone, Film, SceneId, Shot }
-import ./packer { moment }
+import ./film { DaysDone, Film, SceneId, Shot, gap }
 import ./values
 
 // Whether a scene's block has a `shot` line that gives this shot.
@@ -46,7 +45,7 @@ fn refuse_overlaps(film: Film, scenes: [Block], record: [Shot]) {
   for at in 1..record.size {
     previous = record[at - 1]
     shot = record[at]
-    if moment(shot.day, shot.start) < moment(previous.day, previous.end) {
+    if gap(previous, shot) < 0 {
       other = "scene {film.scenes[previous.scene].label} of day {previous.day}"
       refuse(scenes, shot.scene, "starts before {other} ends, at {clock.time_text(previous.end)}")
     }

@@ -1,5 +1,6 @@
 import random
 import ./breakdown { read_film }
+import ./film { moment }
 import ./samples { begun, haircut_text, shot }
 import ./schedule { approve }
 

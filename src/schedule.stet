@@ -1,7 +1,6 @@
 // The rules of a shoot. Only `approve` can make a Schedule, and only a Schedule can be printed, so
 // no mistake in the search can reach a call sheet.
-import ./clock { minutes_per_day }
-import ./film { ActorId, Calendar, Change, Day, Film, Place, SceneId, Shot }
+import ./film { ActorId, Calendar, Change, Day, Film, Place, SceneId, Shot, gap }
 
 pub type Schedule { pub readonly film: Film, pub readonly shots: List<Shot> }
   claim record_kept(@film, @shots)
@@ -272,10 +271,6 @@ pub fn approve(take film: Film, take shots: List<Shot>) -> Schedule {
   if cuts_crew_rest(film, shots) { fail BrokenRule.crew_rest }
   if has_long_day(film, shots) { fail BrokenRule.long_day }
   Schedule { film, shots }
-}
-
-pub fn gap(first: Shot, second: Shot) -> Int {
-  (second.day * minutes_per_day + second.start) - (first.day * minutes_per_day + first.end)
 }
 
 fn alters_record(film: Film, shots: [Shot]) -> Bool {
