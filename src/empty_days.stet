@@ -1,6 +1,5 @@
 // No coming day is left empty if the rest of the shoot could simply move up a day.
 import ./film { Day, Film, Shot, gap, max_days }
-import ./gaps
 import ./schedule { can_be_shot, cuts_rest, keeps_rules }
 
 // A day's last wrap, its rest and the next make-up can reach into the third day after it.
@@ -49,7 +48,7 @@ fn without_day(film: Film, shots: [Shot], day: Day) -> List<Shot>? {
 }
 
 // Returns whether any day was dropped. If a loan lets only one of two go, it's the later one.
-fn drop_wasted(film: Film, edit shots: List<Shot>) -> Bool {
+pub fn drop_wasted(film: Film, edit shots: List<Shot>) -> Bool {
   claim result or (shots == old shots and wastes_no_day(film, shots))
 
   var has_moved = false
@@ -64,18 +63,4 @@ fn drop_wasted(film: Film, edit shots: List<Shot>) -> Bool {
   }
 
   has_moved
-}
-
-// Drops the empty days that no rule calls for, and closes the gaps within each day. An early finish
-// matters more, so that comes first. But a later call may then free another day.
-pub fn tighten(film: Film, packed: [Shot]) -> List<Shot> {
-  claim wastes_no_day(film, result)
-  claim gaps.close(film, _) returned result
-
-  var shots = copy packed
-  _ = drop_wasted(film, edit shots)
-  loop {
-    shots = gaps.close(film, shots)
-    if not drop_wasted(film, edit shots) { return shots }
-  }
 }

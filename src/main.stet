@@ -10,6 +10,7 @@ import ./empty_days
 import ./report
 import ./schedule
 import ./search
+import ./tightening
 
 // Orders a film's scenes into shooting days, and prints the call sheets.
 data Options {
@@ -45,7 +46,7 @@ fn main() -> u8 {
 
   claim before schedule.approve(approved_film, approved_shots) {
     breakdown.read_film returned approved_film and any search.best_shots returned found {
-      empty_days.tighten(_, found) returned approved_shots
+      tightening.tighten(_, found) returned approved_shots
     }
   }
 
@@ -57,7 +58,7 @@ fn main() -> u8 {
   film = breakdown.read_film(text) catch e { return stop(:bad_input, "line {e.line}: {e.message}") }
 
   steps = effort.usual_steps(film) * options.effort
-  shots = empty_days.tighten(film, search.best_shots(film, steps, options.seed))
+  shots = tightening.tighten(film, search.best_shots(film, steps, options.seed))
   plan = schedule.approve(film, shots) catch rule { panic("the planner broke a rule: {rule}") }
   io.with_stdout(add => add(report.whole(plan))) catch e {
     return stop(:output_lost, "the output is incomplete: {e.text()}")
