@@ -1,9 +1,6 @@
 // No coming day is left empty if the rest of the shoot could simply move up a day.
-import ./film { Day, Film, Shot, gap, max_days }
-import ./schedule { can_be_shot, cuts_rest, keeps_rules }
-
-// A day's last wrap, its rest and the next make-up can reach into the third day after it.
-const reach = 3
+import ./film { Day, Film, Shot }
+import ./schedule { allows_moving_up, keeps_rules }
 
 // The same shots at the same times, with all that follow a day shot one day sooner.
 spec fn moved_up(shots: [Shot], day: Day) -> [Shot] {
@@ -22,21 +19,6 @@ pub spec fn wastes_no_day(film: Film, shots: [Shot]) -> Bool {
   every day: Day { not is_wasted(film, shots, day) }
 }
 
-// Whether the shots still keep the rules that could be broken by moving them up to `day`.
-fn is_allowed(film: Film, moved: [Shot], day: Day) -> Bool {
-  claim if keeps_rules(film, moved) { result }
-
-  if not moved.all(shot => can_be_shot(film, shot)) { return false }
-  for at in max(film.record.size, 1)..moved.size {
-    previous = moved[at - 1]
-    shot = moved[at]
-    needed = film.least_gap(previous.scene, shot.scene, is_overnight: previous.day < shot.day)
-    if gap(previous, shot) < needed { return false }
-  }
-
-  not cuts_rest(film, moved.filter(shot => day - reach <= shot.day < day + reach))
-}
-
 // Moves the rest of the shoot up, if a day is empty and the rules allow it.
 fn without_day(film: Film, shots: [Shot], day: Day) -> List<Shot>? {
   claim if result is none { not is_wasted(film, shots, day) }
@@ -44,15 +26,17 @@ fn without_day(film: Film, shots: [Shot], day: Day) -> List<Shot>? {
   if film.calendar.is_over(day) { return none }
   if shots.any(shot => shot.day == day) or shots.all(shot => shot.day < day) { return none }
   moved = shots.map(shot => if shot.day > day { Shot { ..shot, day: shot.day - 1 } } else { shot })
-  if is_allowed(film, moved, day) { moved } else { none }
+  if allows_moving_up(film, moved, day) { moved } else { none }
 }
 
-// Returns whether any day was dropped. If a loan lets only one of two go, it's the later one.
+// Returns whether any day was dropped. It goes from the film's last day to its first, since
+// dropping a day renumbers only those after it. So if a loan lets only one of two go, it's the
+// later one.
 pub fn drop_wasted(film: Film, edit shots: List<Shot>) -> Bool {
   claim result or (shots == old shots and wastes_no_day(film, shots))
 
   var has_moved = false
-  for day in reverse 1..max_days + 1 {
+  for day in reverse 1..film.calendar.days + 1 {
     invariant has_moved
       or (shots == old shots and every later: Day {
         if later >= day { not is_wasted(film, shots, later) }

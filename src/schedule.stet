@@ -273,6 +273,31 @@ pub fn approve(take film: Film, take shots: List<Shot>) -> Schedule {
   Schedule { film, shots }
 }
 
+// A day's last wrap, its rest and the next make-up can reach into the third day after it.
+const rest_reach = 3
+
+// Whether a plan that kept the rules still does, now that all that followed an empty, coming `day`
+// is one day sooner. It's asked for every empty day, so `approve`, which compares each pair of
+// shots, would be too slow.
+//
+// The same scenes are in the same order, so none is repeated and no change is broken. The day was
+// empty and isn't over, so no day gets longer and the record is untouched. That leaves each shot's
+// new day, and the moves and rests across the day that went. If this let a bad plan through,
+// `approve` would still refuse it.
+pub fn allows_moving_up(film: Film, moved: [Shot], day: Day) -> Bool {
+  claim if keeps_rules(film, moved) { result }
+
+  if not moved.all(shot => can_be_shot(film, shot)) { return false }
+  for at in max(film.record.size, 1)..moved.size {
+    previous = moved[at - 1]
+    shot = moved[at]
+    needed = film.least_gap(previous.scene, shot.scene, is_overnight: previous.day < shot.day)
+    if gap(previous, shot) < needed { return false }
+  }
+
+  not cuts_rest(film, moved.filter(shot => day - rest_reach <= shot.day < day + rest_reach))
+}
+
 fn alters_record(film: Film, shots: [Shot]) -> Bool {
   claim result == not record_kept(film, shots)
 
@@ -282,7 +307,7 @@ fn alters_record(film: Film, shots: [Shot]) -> Bool {
     or shots[recorded..].any(shot => film.calendar.is_over(shot.day))
 }
 
-pub fn can_be_shot(film: Film, shot: Shot) -> Bool {
+fn can_be_shot(film: Film, shot: Shot) -> Bool {
   claim result
     == if is_new(film, shot) { is_possible(film, shot) } else { could_be_true(film, shot) }
 
@@ -356,7 +381,7 @@ fn breaks_change(film: Film, shots: [Shot]) -> Bool {
   })
 }
 
-pub fn cuts_rest(film: Film, shots: [Shot]) -> Bool {
+fn cuts_rest(film: Film, shots: [Shot]) -> Bool {
   proved require all_possible(film, shots)
   claim result == not actors_rested(film, shots)
 
