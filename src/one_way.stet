@@ -15,8 +15,8 @@ spec fn lists(block: Block, line: Line, key: Text) -> Bool {
     and any name in field.items() { unicode.name_key(name) == key }
 }
 
-// Whether a change records that a scene named it in this line.
-spec fn records(change: Change, line: Line, scene: SceneId) -> Bool {
+// Whether a scene is tied to a change in the way that this line asks.
+spec fn is_tied_to(change: Change, line: Line, scene: SceneId) -> Bool {
   match line {
     :makes => change.made_by == scene
     :before => change.made_by == scene or change.before.has(scene)
@@ -33,7 +33,7 @@ pub spec fn has_every_change(scenes: [Block], changes: [Change]) -> Bool {
           change.made_by == maker and every scene: SceneId {
             every line: Line {
               if scenes.get(Int(scene)) is some(block) and lists(block, line, key) {
-                records(change, line, scene)
+                is_tied_to(change, line, scene)
               }
             }
           }
@@ -43,13 +43,13 @@ pub spec fn has_every_change(scenes: [Block], changes: [Change]) -> Bool {
   }
 }
 
-spec fn is_recorded(changes: Changes, line: Line, key: Text, scene: SceneId) -> Bool {
-  changes.get(key) is some(change) and records(change, line, scene)
+spec fn has_tie(changes: Changes, line: Line, key: Text, scene: SceneId) -> Bool {
+  changes.get(key) is some(change) and is_tied_to(change, line, scene)
 }
 
 spec fn has_line(changes: Changes, line: Line, block: Block, scene: SceneId) -> Bool {
   every key: Text {
-    if lists(block, line, key) { is_recorded(changes, line, key, scene) }
+    if lists(block, line, key) { has_tie(changes, line, key, scene) }
   }
 }
 
@@ -57,7 +57,7 @@ spec fn has_all_of(changes: Changes, earlier: Changes) -> Bool {
   every key: Text {
     every line: Line {
       every scene: SceneId {
-        if is_recorded(earlier, line, key, scene) { is_recorded(changes, line, key, scene) }
+        if has_tie(earlier, line, key, scene) { has_tie(changes, line, key, scene) }
       }
     }
   }
@@ -67,8 +67,9 @@ fn change_named(edit changes: Changes, name: Str, field: Field) -> edit Change f
   changes.get(unicode.name_key(name)) else fail field.mistake("no scene has \"makes: {name}\"")
 }
 
-fn record(edit changes: Changes, line: Line, name: Str, scene: SceneId, field: Field) {
-  claim if succeeds { is_recorded(changes, line, unicode.name_key(name), scene) }
+// Ties a scene to the change that one of its lines names.
+fn tie(edit changes: Changes, line: Line, name: Str, scene: SceneId, field: Field) {
+  claim if succeeds { has_tie(changes, line, unicode.name_key(name), scene) }
   claim has_all_of(changes, old changes)
 
   match line {
@@ -95,11 +96,9 @@ fn read_line(edit changes: Changes, line: Line, block: Block, scene: SceneId) {
   field = block.optional(line.name) else return
   names = field.items()
   for at, name in names {
-    invariant every done in names[..at] {
-      is_recorded(changes, line, unicode.name_key(done), scene)
-    }
+    invariant every done in names[..at] { has_tie(changes, line, unicode.name_key(done), scene) }
 
-    record(edit changes, line, name, scene, field)
+    tie(edit changes, line, name, scene, field)
   }
 }
 

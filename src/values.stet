@@ -92,6 +92,9 @@ pub fn shot(field: Field, scene: SceneId, done: DaysDone) -> Shot {
 
   form = "a day and two times, such as \"2, 09:00-11:30\""
   (day_text, some(times)) = field.value.cut(',') else fail field.expected(form)
+
+  // The test for the twelve-hour clock knows only plain times, so a +1 would let 9:00-1:00+1 pass.
+  // The only time with a +2 is 00:00+2, which can't be mistaken.
   if clock.may_be_twelve_hour(times.replace("+1", "")) {
     fail twelve_hour_mistake(field, times.trim())
   }
