@@ -255,6 +255,23 @@ test "a repeated actor or scene is refused" {
     == "9: scene 1 is listed twice"
 }
 
+// Each part is read before those that are listed after it here, wherever it stands in the file.
+test "of several mistakes, the one that's reported goes by the order of reading" {
+  mistakes = [
+    ("film Other", "is a second film"),
+    ("actor Mara", "needs a \"rate:\" line"),
+    ("place hours: 14:00-17:00", "has a colon in its name"),
+    ("place Cafe\ndays: 0", "expected days from 1 to 9"),
+    ("scene 1\nplace: Pier", "needs a \"length:\" line"),
+    ("scene 2\nplace: Pier\nlength: 1h\nbefore: harcut", "no scene has"),
+    ("scene 3\nplace: Pier\nlength: 1h\nmakes: fire\nafter: fire", "go in a circle"),
+    ("scene 4\nplace: Pier\nlength: 1h\nshot: 1, 09:00-10:00", "day 1 isn't over"),
+  ]
+  first = each(0..mistakes.size)
+  lines = mistakes[first..].reversed().map(((block, _)) => Text(block)).join("\n")
+  expect mistake_in("place Pier\n{lines}").contains(mistakes[first].1)
+}
+
 // Each way to write an hour, and the hour that it stands for.
 fn written_hours() -> List<(Text, Int)> {
   List.filled_by(10, hour => ("{hour}", Int(hour)))
