@@ -1,8 +1,9 @@
 // Reads a film from its file, which README.md describes.
 import unicode
-import ./blocks { Block, Field, Kind, Mistake }
+import ./blocks { Block, Kind, Mistake }
 import ./clock { Window }
 import ./film { Actor, ActorId, Calendar, Day, Film, Place, PlaceId, Scene, SceneId }
+import ./names { Names }
 import ./one_way
 import ./record
 import ./values
@@ -12,22 +13,7 @@ const usual_longest_day = 12 * 60
 const usual_rest = 12 * 60
 const usual_move_time = 60
 
-// The position of each actor, place or scene, by its name in any case.
-type Names { kind: Kind, positions: Map<Text, Size> = Map() }
-
-fn Names.add(edit self, name: Str, line: Int) {
-  key = unicode.name_key(name)
-  if @positions.has(key) {
-    fail Mistake { line, message: "{@kind.name} {name} is listed twice" }
-  }
-
-  @positions[key] = @positions.size
-}
-
-fn Names.find(self, name: Str, field: Field) -> Size {
-  @positions.get(unicode.name_key(name))
-    else fail field.mistake("there's no \"{@kind.name} {name}\" in the file")
-}
+fn of_kind(all: [Block], kind: Kind) -> List<Block> { all.filter(block => block.kind == kind) }
 
 fn read_calendar(block: Block) -> Calendar {
   days = values.day_count(block.required("days"))
@@ -41,10 +27,9 @@ fn read_calendar(block: Block) -> Calendar {
   }
 }
 
-fn read_settings(all: [Block]) -> Film {
-  found = all.filter(block => block.kind == :film)
-  block = found.first() else fail Mistake { line: 1, message: "expected \"film\" and a title" }
-  if found.get(1) is some(second) { fail second.mistake("is a second film in one file") }
+fn read_settings(films: [Block]) -> Film {
+  block = films.first() else fail Mistake { line: 1, message: "expected \"film\" and a title" }
+  if films.get(1) is some(second) { fail second.mistake("is a second film in one file") }
 
   calendar = read_calendar(block)
   longest_day = block.optional("longest day").map(values.length) else usual_longest_day
@@ -72,32 +57,66 @@ fn read_actor(block: Block) -> Actor {
   }
 }
 
+fn read_actors(actors: [Block], edit names: Names) -> List<Actor> {
+  actors.map(block => {
+    names.add(block.name, block.line)
+    read_actor(block)
+  })
+}
+
 spec fn is_set_at(scene: Block, place: Block) -> Bool {
   scene.optional("place") is some(field)
     and unicode.name_key(field.value) == unicode.name_key(place.name)
 }
 
-fn place_key(scene: Block) -> Text? { unicode.name_key((try scene.optional("place")).value) }
+// A line like `place hours: 14:00-17:00` is never taken for a spare place.
+spec fn has_no_stray_place(all: [Block]) -> Bool {
+  every place in all {
+    if place.kind == :place and place.name.has(':') {
+      any scene in all { scene.kind == :scene and is_set_at(scene, place) }
+    }
+  }
+}
 
-// A place needs no lines of its own, so nothing else shows that `place hours: 14:00-17:00` wasn't
-// meant as a heading.
-fn refuse_stray_places(places: [Block], scenes: [Block]) {
-  claim if succeeds {
-    every place in places {
-      if place.name.has(':') {
-        any scene in scenes { is_set_at(scene, place) }
-      }
+// The names in the scenes' `place` lines, which needn't all be places.
+fn places_in_use(scenes: [Block]) -> Names {
+  claim every place: Block {
+    if result.has(place.name) {
+      any scene in scenes { is_set_at(scene, place) }
     }
   }
 
-  used = scenes.map(place_key)
-  for place in places {
-    if place.name.has(':') and not used.has(unicode.name_key(place.name)) {
+  var used = Names.new(:place)
+  for at, scene in scenes {
+    invariant every place: Block {
+      if used.has(place.name) {
+        any done in scenes[..at] { is_set_at(done, place) }
+      }
+    }
+
+    if scene.optional("place") is some(field) { _ = used.include(field.value) }
+  }
+
+  used
+}
+
+// A place needs no lines of its own, so nothing else shows that `place hours: 14:00-17:00` wasn't
+// meant as a heading.
+fn refuse_stray_places(all: [Block]) {
+  claim if succeeds { has_no_stray_place(all) }
+
+  used = places_in_use(of_kind(all, :scene))
+  for place in of_kind(all, :place) {
+    if place.name.has(':') and not used.has(place.name) {
       fail place.mistake(
         "has a colon in its name, and no scene is set there; {place.kind.advice()}"
       )
     }
   }
+}
+
+spec fn has_twelve_hour(block: Block, key: Str) -> Bool {
+  block.optional(key) is some(field) and clock.may_be_twelve_hour(field.value)
 }
 
 fn read_place(block: Block, days: Day) -> Place {
@@ -108,6 +127,17 @@ fn read_place(block: Block, days: Day) -> Place {
     days: block.optional("days").map(field => values.days(field, days)),
     hours: block.optional("hours").map(values.window) else clock.all_day,
   }
+}
+
+fn read_places(places: [Block], days: Day, edit names: Names) -> List<Place> {
+  claim if succeeds {
+    every block in places { not has_twelve_hour(block, "hours") }
+  }
+
+  places.map(block => {
+    names.add(block.name, block.line)
+    read_place(block, days)
+  })
 }
 
 fn read_scene(block: Block, actors: Names, places: Names) -> Scene {
@@ -128,6 +158,21 @@ fn read_scene(block: Block, actors: Names, places: Names) -> Scene {
   }
 }
 
+fn read_scenes(scenes: [Block], actors: Names, places: Names) -> List<Scene> {
+  var labels = Names.new(:scene)
+  scenes.map(block => {
+    scene = read_scene(block, actors, places)
+    labels.add(scene.label, block.line)
+    scene
+  })
+}
+
+fn refuse_uncountable_cost(film: Film) {
+  if not film.is_cost_in_range() {
+    fail Mistake { line: 1, message: "the prices could add up to more than can be counted" }
+  }
+}
+
 // Refuses changes that no shooting order could respect.
 fn refuse_circles(film: Film, scenes: [Block]) {
   _ = film.story_order() catch circle {
@@ -140,66 +185,33 @@ fn refuse_circles(film: Film, scenes: [Block]) {
   }
 }
 
-spec fn has_twelve_hour(block: Block, key: Str) -> Bool {
-  block.optional(key) is some(field) and clock.may_be_twelve_hour(field.value)
+spec fn has_no_twelve_hour_range(all: [Block]) -> Bool {
+  every block in all {
+    (if block.kind is :film | :place { not has_twelve_hour(block, "hours") })
+      and (if block.kind == :film { not has_twelve_hour(block, "daylight") })
+  }
 }
 
+// Only the first mistake is reported, so the order of these steps decides which one that is.
 pub fn read_film(text: Str) -> Film {
   claim if succeeds and blocks.split(text) returns found {
     listed = found.filter(each => each.kind == :scene)
-    result.scenes.size == listed.size and one_way.has_every_change(listed, result.changes)
-  }
-
-  claim if succeeds and blocks.split(text) returns found {
-    listed = found.filter(each => each.kind == :scene)
-    record.is_as_written(listed, result.calendar.done, result.record)
-  }
-
-  claim if succeeds and blocks.split(text) returns found {
-    every block in found {
-      (if block.kind is :film | :place { not has_twelve_hour(block, "hours") })
-        and (if block.kind == :film { not has_twelve_hour(block, "daylight") })
-    }
-  }
-
-  // A line like `place hours: 14:00-17:00` is never taken for a spare place.
-  claim if succeeds and blocks.split(text) returns found {
-    every place in found {
-      if place.kind == :place and place.name.has(':') {
-        any scene in found { scene.kind == :scene and is_set_at(scene, place) }
-      }
-    }
+    result.scenes.size == listed.size
+      and one_way.has_every_change(listed, result.changes)
+      and record.is_as_written(listed, result.calendar.done, result.record)
+      and has_no_twelve_hour_range(found)
+      and has_no_stray_place(found)
   }
 
   all = blocks.split(text)
-  var film = read_settings(all)
-  var actors = Names { kind: :actor }, places = Names { kind: :place }
-  for block in all.filter(each => each.kind == :actor) {
-    actors.add(block.name, block.line)
-    film.actors.push(read_actor(block))
-  }
-
-  place_blocks = all.filter(each => each.kind == :place)
-  scenes = all.filter(each => each.kind == :scene)
-  refuse_stray_places(place_blocks, scenes)
-  for at, block in place_blocks {
-    invariant every done in place_blocks[..at] { not has_twelve_hour(done, "hours") }
-
-    places.add(block.name, block.line)
-    film.places.push(read_place(block, film.calendar.days))
-  }
-
-  var labels = Names { kind: :scene }
-  for block in scenes {
-    scene = read_scene(block, actors, places)
-    labels.add(scene.label, block.line)
-    film.scenes.push(scene)
-  }
-
-  if not film.is_cost_in_range() {
-    fail Mistake { line: 1, message: "the prices could add up to more than can be counted" }
-  }
-
+  scenes = of_kind(all, :scene)
+  var film = read_settings(of_kind(all, :film))
+  var actors = Names.new(:actor), places = Names.new(:place)
+  film.actors = read_actors(of_kind(all, :actor), edit actors)
+  refuse_stray_places(all)
+  film.places = read_places(of_kind(all, :place), film.calendar.days, edit places)
+  film.scenes = read_scenes(scenes, actors, places)
+  refuse_uncountable_cost(film)
   film.changes = one_way.read_changes(scenes)
   refuse_circles(film, scenes)
   film.record = record.read_record(film, scenes)
