@@ -1,4 +1,5 @@
 import random
+import ./approval { is_approved }
 import ./arbitrary { any_film }
 import ./clock
 import ./drafter { first_draft }
@@ -54,11 +55,6 @@ test "closing gaps keeps the rules and the days, and no call gets earlier" (seed
   closed = approve(film, close(film, draft)).shots
   expect closed.map(shot => (shot.scene, shot.day)) == draft.map(shot => (shot.scene, shot.day))
   for at, moved in closed { expect moved.start >= draft[at].start }
-}
-
-fn is_approved(film: Film, shots: [Shot]) -> Bool {
-  _ = approve(film, copy shots) catch _ { return false }
-  true
 }
 
 test "a wrap moves only to shorten its day, and no earlier scene could be later" (seed: u32) {

@@ -1,7 +1,8 @@
+import ./approval { has_room_for }
 import ./arbitrary { any_film, with_record }
 import ./breakdown
 import ./drafter
-import ./film { Change, Shot }
+import ./film { Change }
 import ./samples { begun, haircut_text, shot }
 import ./schedule { approve }
 
@@ -77,24 +78,9 @@ test "a scene may take the whole of the longest day" {
   expect own_obstacle(film, film.scenes[2]) is none
 }
 
-// Whether the rules allow a scene at any time at all, with no other scene or change in its way.
-fn fits_alone(film: Film, scene: Scene) -> Bool {
-  alone = Film { ..film, scenes: [scene], changes: [] }
-  hours = film.calendar.hours
-  for day in 1..=film.calendar.days {
-    for start in hours.from..=hours.end() - scene.length {
-      shot = Shot { scene: SceneId(0), day, start, end: start + scene.length }
-      _ = approve(alone, [shot]) catch _ { continue }
-      return true
-    }
-  }
-
-  false
-}
-
 test "a scene is called impossible only if it is" (seed: u32) {
   film = any_film(seed, 1, 2)
-  expect (own_obstacle(film, film.scenes[0]) is none) == fits_alone(film, film.scenes[0])
+  expect (own_obstacle(film, film.scenes[0]) is none) == has_room_for(film, [], SceneId(0))
 }
 
 test "a scene's days are called over only if they are, and no other reason changes" (seed: u32) {
@@ -102,7 +88,7 @@ test "a scene's days are called over only if they are, and no other reason chang
   var film = copy fresh
   film.calendar.done = each(1, 2)
   scene = film.scenes[0]
-  if fits_alone(fresh, scene) and not fits_alone(film, scene) {
+  if has_room_for(fresh, [], SceneId(0)) and not has_room_for(film, [], SceneId(0)) {
     expect own_obstacle(film, scene) == "the days when it could be shot are over"
   } else {
     expect own_obstacle(film, scene) == own_obstacle(fresh, scene)

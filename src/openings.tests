@@ -1,13 +1,6 @@
+import ./approval { is_approved }
 import ./arbitrary { any_film }
 import ./film { Shot }
-import ./schedule { approve }
-
-// Whether the rules allow the film's only scene to start then.
-fn is_allowed(film: Film, day: Day, start: Time) -> Bool {
-  end = Time.of(start + film.scenes[0].length) else return false
-  _ = approve(film, [Shot { scene: SceneId(0), day, start, end }]) catch _ { return false }
-  true
-}
 
 // One too many would crash the planner, and one too few could leave out a scene that fits.
 test "the openings are exactly the times that the rules allow" (seed: u32, day: Day) {
@@ -17,6 +10,8 @@ test "the openings are exactly the times that the rules allow" (seed: u32, day: 
   for start in 0..=2 * clock.minutes_per_day {
     is_open = openings.earliest(today, start) == start
     expect (openings.latest(today, start) == start) == is_open
-    expect is_open == is_allowed(film, today, start)
+    end = Time.of(start + film.scenes[0].length)
+    shot = end.map(at => Shot { scene: SceneId(0), day: today, start, end: at })
+    expect is_open == (shot is some(only) and is_approved(film, [only]))
   }
 }

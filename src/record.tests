@@ -1,8 +1,8 @@
 import random
+import ./approval { is_approved }
 import ./breakdown { read_film }
 import ./film { moment }
 import ./samples { begun, haircut_text, shot }
-import ./schedule { approve }
 
 // The sample film with two days done, and a `shot` line in each of these scenes.
 fn recorded_text(lines: [(Int, Str)]) -> Text {
@@ -84,10 +84,9 @@ test "a record is read just if the check on every run approves it" {
   text =
     recorded_text(List.filled_by(record.size, at => (Int(record[at].scene) + 1, values[at][..])))
   film = begun(2, record.sorted_by(each => moment(each.day, each.start)))
-  _ = approve(film, film.record) catch _ {
+  if is_approved(film, film.record) {
+    expect read_film(text) == film
+  } else {
     expect read_film(text) fails blocks.Mistake { .. }
-    return
   }
-
-  expect read_film(text) == film
 }

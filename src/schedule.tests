@@ -1,12 +1,8 @@
-import ./clock
+import ./approval { broken_rule }
 import ./samples { begun, haircut, shot, with_make_up }
 
 // With no rest for the crew, the actors' own rest shows.
-fn broken_rule(shots: [Shot], crew_rest: clock.Minutes = 0) -> BrokenRule? {
-  film = Film { ..haircut(), crew_rest }
-  _ = approve(film, copy shots) catch rule { return rule }
-  none
-}
+const tireless = Film { ..haircut(), crew_rest: 0 }
 
 test "a sound schedule is approved, and says what's left out" {
   schedule = approve(haircut(), [shot(1, 1, "16:00-18:00"), shot(2, 1, "19:00-20:00")])
@@ -26,48 +22,49 @@ test "a scene is refused outside its days, hours or light, or if it's cut short"
     shot(4, 5, "09:00-10:00"),
     shot(2, 6, "09:00-10:00"),
   )
-  expect broken_rule([wrong]) == :impossible_time
+  expect broken_rule(tireless, [wrong]) == :impossible_time
 }
 
 // The film has only four scenes.
-expect broken_rule([shot(5, 1, "09:00-10:00")]) == :impossible_time
+expect broken_rule(tireless, [shot(5, 1, "09:00-10:00")]) == :impossible_time
 
 expect approve(Film { ..haircut(), actors: [] }, [shot(4, 1, "09:00-10:00")]) fails :impossible_time
 
-expect broken_rule([shot(4, 1, "09:00-10:00"), shot(4, 2, "09:00-10:00")]) == :repeated
+expect broken_rule(tireless, [shot(4, 1, "09:00-10:00"), shot(4, 2, "09:00-10:00")]) == :repeated
 
 test "scenes follow each other, with time to move" {
-  expect broken_rule([shot(1, 1, "07:00-09:00"), shot(4, 1, "09:00-10:00")]) is none
-  expect broken_rule([shot(1, 1, "07:00-09:00"), shot(4, 1, "08:59-09:59")]) == :overlap
-  expect broken_rule([shot(1, 1, "07:00-09:00"), shot(2, 1, "09:59-10:59")]) == :overlap
-  expect broken_rule([shot(1, 2, "07:00-09:00"), shot(4, 1, "09:00-10:00")]) == :overlap
+  expect broken_rule(tireless, [shot(1, 1, "07:00-09:00"), shot(4, 1, "09:00-10:00")]) is none
+  expect broken_rule(tireless, [shot(1, 1, "07:00-09:00"), shot(4, 1, "08:59-09:59")]) == :overlap
+  expect broken_rule(tireless, [shot(1, 1, "07:00-09:00"), shot(2, 1, "09:59-10:59")]) == :overlap
+  expect broken_rule(tireless, [shot(1, 2, "07:00-09:00"), shot(4, 1, "09:00-10:00")]) == :overlap
 }
 
 test "the haircut waits for the long hair, even if that's never shot" {
-  expect broken_rule([shot(2, 1, "07:00-08:00"), shot(1, 1, "09:00-11:00")]) == :change
-  expect broken_rule([shot(2, 1, "07:00-08:00")]) == :change
-  expect broken_rule([shot(1, 1, "16:00-18:00"), shot(3, 1, "19:00-22:00")]) == :change
+  expect broken_rule(tireless, [shot(2, 1, "07:00-08:00"), shot(1, 1, "09:00-11:00")]) == :change
+  expect broken_rule(tireless, [shot(2, 1, "07:00-08:00")]) == :change
+  expect broken_rule(tireless, [shot(1, 1, "16:00-18:00"), shot(3, 1, "19:00-22:00")]) == :change
 }
 
 test "rest runs from an actor's own wrap, even past midnight" {
   night = [shot(1, 1, "16:00-18:00"), shot(2, 1, "19:00-20:00"), shot(3, 1, "23:00-02:00")]
-  expect broken_rule(night[..] + [shot(4, 2, "08:00-09:00")]) is none
-  expect broken_rule(night[..] + [shot(4, 2, "07:59-08:59")]) == :rest
+  expect broken_rule(tireless, night[..] + [shot(4, 2, "08:00-09:00")]) is none
+  expect broken_rule(tireless, night[..] + [shot(4, 2, "07:59-08:59")]) == :rest
 
   late = [shot(1, 1, "16:00-18:00"), shot(2, 1, "23:30-00:30")]
-  expect broken_rule(late[..] + [shot(4, 2, "12:30-13:30")]) is none
-  expect broken_rule(late[..] + [shot(4, 2, "12:29-13:29")]) == :rest
+  expect broken_rule(tireless, late[..] + [shot(4, 2, "12:30-13:30")]) is none
+  expect broken_rule(tireless, late[..] + [shot(4, 2, "12:29-13:29")]) == :rest
 }
 
 test "the crew's rest runs from the day's wrap, whoever is in the scenes" {
   night = [shot(1, 1, "16:00-18:00"), shot(2, 1, "19:00-20:00"), shot(3, 1, "23:00-02:00")]
-  expect broken_rule(night[..] + [shot(4, 2, "14:00-15:00")], crew_rest: 12 * 60) is none
-  expect broken_rule(night[..] + [shot(4, 2, "13:59-14:59")], crew_rest: 12 * 60) == :crew_rest
-  expect broken_rule(night[..] + [shot(4, 2, "07:59-08:59")], crew_rest: 5 * 60) == :rest
+  expect broken_rule(haircut(), night[..] + [shot(4, 2, "14:00-15:00")]) is none
+  expect broken_rule(haircut(), night[..] + [shot(4, 2, "13:59-14:59")]) == :crew_rest
+  short_rest = Film { ..haircut(), crew_rest: 5 * 60 }
+  expect broken_rule(short_rest, night[..] + [shot(4, 2, "07:59-08:59")]) == :rest
 }
 
-expect broken_rule([shot(1, 1, "07:00-09:00"), shot(4, 1, "18:00-19:00")]) is none
-expect broken_rule([shot(1, 1, "07:00-09:00"), shot(4, 1, "18:01-19:01")]) == :long_day
+expect broken_rule(tireless, [shot(1, 1, "07:00-09:00"), shot(4, 1, "18:00-19:00")]) is none
+expect broken_rule(tireless, [shot(1, 1, "07:00-09:00"), shot(4, 1, "18:01-19:01")]) == :long_day
 
 test "nothing new lands on a day that's over" {
   film = begun(1, [])
@@ -75,19 +72,13 @@ test "nothing new lands on a day that's over" {
   expect approve(film, [shot(4, 2, "09:00-10:00")]) succeeds
 }
 
-// The rule that's broken if these shots follow the film's record.
-fn broken_after_record(film: Film, shots: [Shot]) -> BrokenRule? {
-  _ = approve(film, film.record + shots) catch rule { return rule }
-  none
-}
-
 test "what's been shot isn't dropped, moved or shot again" {
   film = begun(1, [shot(4, 1, "09:00-10:00")])
   expect approve(film, []) fails :record
   expect approve(film, [shot(4, 1, "09:00-10:01")]) fails :record
   expect approve(film, [shot(4, 2, "09:00-10:00")]) fails :record
-  expect broken_after_record(film, [shot(1, 1, "10:00-12:00")]) == :record
-  expect broken_after_record(film, [shot(4, 2, "09:00-10:00")]) == :repeated
+  expect broken_rule(film, film.record + [shot(1, 1, "10:00-12:00")]) == :record
+  expect broken_rule(film, film.record + [shot(4, 2, "09:00-10:00")]) == :repeated
 }
 
 test "the record may break the rules on length, light, hours, days, moves and rest" {
@@ -97,7 +88,7 @@ test "the record may break the rules on length, light, hours, days, moves and re
     shot(3, 4, "09:00-09:01"),
     shot(4, 5, "00:00-00:30"),
   ])
-  expect broken_after_record(film, []) is none
+  expect broken_rule(film, film.record) is none
 }
 
 test "a record that can't be true isn't approved" {
@@ -111,42 +102,41 @@ test "a record that can't be true isn't approved" {
     ([shot(2, 1, "07:00-09:00"), shot(1, 1, "09:00-10:00")], BrokenRule.change),
     ([shot(1, 1, "07:00-09:00"), shot(3, 1, "09:00-10:00")], BrokenRule.change),
   ] {
-    expect broken_after_record(begun(2, record), []) == rule
+    expect broken_rule(begun(2, record), record) == rule
   }
 }
 
 test "both rests run from the recorded times" {
   film = Film { ..begun(1, [shot(4, 1, "20:00-01:30")]), crew_rest: 8 * 60 }
-  expect broken_after_record(film, [shot(1, 2, "09:29-11:29")]) == :crew_rest
+  expect broken_rule(film, film.record + [shot(1, 2, "09:29-11:29")]) == :crew_rest
   long_hair = shot(1, 2, "09:30-11:30")
-  expect broken_after_record(film, [long_hair, shot(2, 2, "13:29-14:29")]) == :rest
-  expect broken_after_record(film, [long_hair, shot(2, 2, "13:30-14:30")]) is none
+  expect broken_rule(film, film.record + [long_hair, shot(2, 2, "13:29-14:29")]) == :rest
+  expect broken_rule(film, film.record + [long_hair, shot(2, 2, "13:30-14:30")]) is none
 }
 
 test "an actor's rest is over before their own make-up, after a planned day or a recorded one" {
   night = [shot(1, 1, "16:00-18:00"), shot(2, 1, "19:00-20:00")]
   film = with_make_up(each(haircut(), begun(1, night)), mara: 5 * 60, jon: 90)
-  planned = night[film.record.size..]
-  expect broken_after_record(film, planned + [shot(4, 2, "09:29-10:29")]) == :rest
-  expect broken_after_record(film, planned + [shot(4, 2, "09:30-10:30")]) is none
+  expect broken_rule(film, night[..] + [shot(4, 2, "09:29-10:29")]) == :rest
+  expect broken_rule(film, night[..] + [shot(4, 2, "09:30-10:30")]) is none
 }
 
 test "the record needn't have left time for make-up" {
   film = begun(2, [shot(1, 1, "16:00-18:00"), shot(2, 2, "07:00-08:00")])
-  expect broken_after_record(with_make_up(film, mara: 24 * 60), []) is none
+  expect broken_rule(with_make_up(film, mara: 24 * 60), film.record) is none
 }
 
 test "a new scene needs time to move from the last recorded place, and no other" {
   record = [shot(1, 1, "23:00-05:00"), Shot { ..shot(2, 1, "05:00-06:00"), start: 1740, end: 1800 }]
   var film = Film { ..begun(1, record), rest: 0, crew_rest: 0, move_time: 3 * 60 }
   film.scenes[2].light = :any
-  expect broken_after_record(film, [shot(3, 2, "06:00-09:00")]) is none
-  expect broken_after_record(film, [shot(4, 2, "08:59-09:59")]) == :overlap
-  expect broken_after_record(film, [shot(4, 2, "09:00-10:00")]) is none
+  expect broken_rule(film, film.record + [shot(3, 2, "06:00-09:00")]) is none
+  expect broken_rule(film, film.record + [shot(4, 2, "08:59-09:59")]) == :overlap
+  expect broken_rule(film, film.record + [shot(4, 2, "09:00-10:00")]) is none
 }
 
 test "a haircut that was shot too soon has happened, and the long hair can't be shot" {
   film = begun(1, [shot(2, 1, "09:00-10:00")])
-  expect broken_after_record(film, [shot(3, 2, "18:00-21:00")]) is none
-  expect broken_after_record(film, [shot(1, 2, "09:00-11:00")]) == :change
+  expect broken_rule(film, film.record + [shot(3, 2, "18:00-21:00")]) is none
+  expect broken_rule(film, film.record + [shot(1, 2, "09:00-11:00")]) == :change
 }

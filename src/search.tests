@@ -1,8 +1,9 @@
+import ./approval { has_room_for }
 import ./arbitrary { any_film, planted, with_record }
 import ./breakdown
 import ./cost
 import ./effort { usual_steps }
-import ./film { Day, Money, SceneId }
+import ./film { Money }
 import ./gaps
 import ./samples { awkward, haircut }
 import ./schedule { approve }
@@ -58,23 +59,6 @@ test "the plan keeps the rules, and is no worse than the first draft" (seed: u32
   shots = best_shots(film, 40, seed)
   expect outcome(film, shots) <= outcome(film, first_draft(film))
   expect score.of(film, shots).cents == outcome(film, shots).1.units
-}
-
-// Whether the rules allow one more scene at any minute, with the other shots staying as they are.
-fn has_room_for(film: Film, shots: [Shot], scene: SceneId) -> Bool {
-  hours = film.calendar.hours
-  length = film.scenes[scene].length
-  for day in 1..=film.calendar.days {
-    for start in hours.from..=hours.end() - length {
-      var more = copy shots
-      at = shots.count(shot => (shot.day, shot.start) < (day, start))
-      more.insert(at, Shot { scene, day, start, end: start + length })
-      _ = approve(film, more) catch _ { continue }
-      return true
-    }
-  }
-
-  false
 }
 
 test "a small film leaves out no scene that could just be added" {
