@@ -5,7 +5,7 @@ test "each day has a sheet, with its moves, calls and one-way changes" {
   shots: List<Shot> = [
     shot(1, 1, "16:00-18:00"),
     shot(2, 1, "19:00-20:00"),
-    shot(3, 1, "22:00-01:00"),
+    shot(3, 1, "22:00-01:00+1"),
     shot(4, 4, "09:00-10:00"),
   ]
   expect all_days(approve(haircut(), shots)) == """
@@ -69,7 +69,7 @@ test "a day that's over lists its scenes in the order shot, even on a day off" {
 }
 
 test "make-up brings an actor's call forward, once a day, and nothing else on the sheet" {
-  shots = [shot(1, 1, "16:00-18:00"), shot(2, 1, "19:00-20:00"), shot(3, 1, "22:00-01:00")]
+  shots = [shot(1, 1, "16:00-18:00"), shot(2, 1, "19:00-20:00"), shot(3, 1, "22:00-01:00+1")]
   plain = approve(haircut(), shots)
   calls_table = """
 
@@ -88,7 +88,7 @@ test "a day has no column for the make-up of someone who isn't called" {
 }
 
 test "make-up may cross either midnight" {
-  late = Shot { ..shot(2, 1, "00:30-01:30"), start: 24 * 60 + 30, end: 25 * 60 + 30 }
+  late = shot(2, 1, "00:30+1-01:30+1")
   film = with_make_up(haircut(), mara: 24 * 60, jon: 45)
   expect cast_calls(approve(film, [shot(1, 1, "16:00-18:00"), late]), 1) == """
 

@@ -21,7 +21,7 @@ test "an actor is paid from first day to last, days off included" {
 }
 
 test "a night past midnight is one day's pay, and an actor with no scenes gets none" {
-  found = bill(approve(haircut(), [shot(1, 2, "16:00-18:00"), shot(2, 2, "23:30-00:30")]))
+  found = bill(approve(haircut(), [shot(1, 2, "16:00-18:00"), shot(2, 2, "23:30-00:30+1")]))
   expect found.cast.map(each => each.paid_days) == [1, 1]
   expect bill(approve(haircut(), [shot(4, 1, "09:00-10:00")])).cast[0].pay == 0
   expect bill(approve(haircut(), [])).total == 0

@@ -21,13 +21,13 @@ test "a night scene that's listed first doesn't use up the first draft's day" {
 }
 
 test "the first draft goes on from the record, once the crew and each actor have rested" {
-  film = Film { ..begun(1, [shot(4, 1, "20:00-01:30")]), crew_rest: 8 * 60 }
+  film = Film { ..begun(1, [shot(4, 1, "20:00-01:30+1")]), crew_rest: 8 * 60 }
   expect first_draft(film)[1..]
     == [shot(1, 2, "09:30-11:30"), shot(2, 2, "13:30-14:30"), shot(3, 2, "18:00-21:00")]
 }
 
 test "a scene waits for its actor's rest and then their make-up, while other scenes go on" {
-  film = Film { ..begun(1, [shot(4, 1, "20:00-01:30")]), crew_rest: 8 * 60 }
+  film = Film { ..begun(1, [shot(4, 1, "20:00-01:30+1")]), crew_rest: 8 * 60 }
   expect first_draft(with_make_up(film, mara: 3 * 60, jon: 90))[1..]
     == [shot(1, 2, "09:30-11:30"), shot(2, 2, "15:00-16:00"), shot(3, 2, "18:00-21:00")]
 }

@@ -26,14 +26,14 @@ test "the gaps in a day that's over stay open" {
 test "a gap stays open if closing it would cut into someone's rest" {
   expect close(Film { ..haircut(), crew_rest: 0 }, [
     shot(2, 1, "14:00-15:00"),
-    shot(3, 1, "22:00-01:00"),
+    shot(3, 1, "22:00-01:00+1"),
     shot(4, 2, "06:00-07:00"),
   ])[0] == shot(2, 1, "17:00-18:00")
 }
 
 test "a gap stays open if closing it would leave no time for both rest and make-up" {
   film = with_make_up(Film { ..haircut(), crew_rest: 0 }, mara: 3 * 60, jon: 90)
-  packed = [shot(2, 1, "14:00-15:00"), shot(3, 1, "22:00-01:00"), shot(4, 2, "06:00-07:00")]
+  packed = [shot(2, 1, "14:00-15:00"), shot(3, 1, "22:00-01:00+1"), shot(4, 2, "06:00-07:00")]
   expect close(film, packed)[0] == shot(2, 1, "15:30-16:30")
 }
 

@@ -25,7 +25,7 @@ fn mistake_in(lines: [(Int, Str)]) -> Text {
 test "the record is read in the order shot, and scenes may touch" {
   lines = [(1, "2, 1:00 - 13:30"), (2, "2,13:30-24:00"), (4, "1, 23:00-01:00+1")]
   expect read_film(recorded_text(lines))
-    == begun(2, [shot(4, 1, "23:00-01:00"), shot(1, 2, "01:00-13:30"), shot(2, 2, "13:30-24:00")])
+    == begun(2, [shot(4, 1, "23:00-01:00+1"), shot(1, 2, "01:00-13:30"), shot(2, 2, "13:30-24:00")])
 }
 
 test "a shot needs a day and two times" {

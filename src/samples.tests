@@ -1,7 +1,7 @@
 // Films and shots for the other modules' tests.
 import random { Rng }
 import ./breakdown
-import ./clock { Minutes }
+import ./clock { Minutes, Time }
 import ./film { Day, DaysDone, Film, SceneId, Shot }
 
 pub const haircut_text = """
@@ -45,10 +45,18 @@ pub const haircut_text = """
 
 pub fn haircut() -> Film { breakdown.read_film(haircut_text) }
 
-// A shot of the scene with this number, counting from 1, at times such as "07:00-09:00".
+// Reads 07:00 or 01:30+1. It's apart from clock.stet, whose reading the tests compare with it.
+fn minute_of(text: Str) -> Time {
+  (some(hours), some(minutes)) =
+    (text[..2].to_int(), text[3..5].to_int()) else panic("a test gives valid times")
+  60 * hours + minutes + if text.ends_with("+1") { 24 * 60 } else { 0 }
+}
+
+// A shot of the scene with this number, counting from 1, at times such as "23:00-01:30+1".
 pub fn shot(number: Int, day: Day, times: Str) -> Shot {
-  window = clock.parse_window(times) else panic("a test gives valid times")
-  Shot { scene: SceneId(number - 1), day, start: window.from, end: window.end() }
+  (from, some(to)) = times.cut('-') else panic("a test gives two times")
+  if minute_of(to) < minute_of(from) { panic("a time past midnight needs its +1") }
+  Shot { scene: SceneId(number - 1), day, start: minute_of(from), end: minute_of(to) }
 }
 
 // The sample film, with so many days done and these shots on record.

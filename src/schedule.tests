@@ -15,7 +15,7 @@ test "a scene is refused outside its days, hours or light, or if it's cut short"
     shot(1, 1, "06:59-08:59"),
     shot(1, 1, "16:01-18:01"),
     shot(3, 1, "17:59-20:59"),
-    shot(3, 1, "23:01-02:01"),
+    shot(3, 1, "23:01-02:01+1"),
     shot(2, 1, "05:59-06:59"),
     shot(4, 1, "22:01-23:01"),
     shot(2, 3, "09:00-10:00"),
@@ -46,17 +46,17 @@ test "the haircut waits for the long hair, even if that's never shot" {
 }
 
 test "rest runs from an actor's own wrap, even past midnight" {
-  night = [shot(1, 1, "16:00-18:00"), shot(2, 1, "19:00-20:00"), shot(3, 1, "23:00-02:00")]
+  night = [shot(1, 1, "16:00-18:00"), shot(2, 1, "19:00-20:00"), shot(3, 1, "23:00-02:00+1")]
   expect broken_rule(tireless, night[..] + [shot(4, 2, "08:00-09:00")]) is none
   expect broken_rule(tireless, night[..] + [shot(4, 2, "07:59-08:59")]) == :rest
 
-  late = [shot(1, 1, "16:00-18:00"), shot(2, 1, "23:30-00:30")]
+  late = [shot(1, 1, "16:00-18:00"), shot(2, 1, "23:30-00:30+1")]
   expect broken_rule(tireless, late[..] + [shot(4, 2, "12:30-13:30")]) is none
   expect broken_rule(tireless, late[..] + [shot(4, 2, "12:29-13:29")]) == :rest
 }
 
 test "the crew's rest runs from the day's wrap, whoever is in the scenes" {
-  night = [shot(1, 1, "16:00-18:00"), shot(2, 1, "19:00-20:00"), shot(3, 1, "23:00-02:00")]
+  night = [shot(1, 1, "16:00-18:00"), shot(2, 1, "19:00-20:00"), shot(3, 1, "23:00-02:00+1")]
   expect broken_rule(haircut(), night[..] + [shot(4, 2, "14:00-15:00")]) is none
   expect broken_rule(haircut(), night[..] + [shot(4, 2, "13:59-14:59")]) == :crew_rest
   short_rest = Film { ..haircut(), crew_rest: 5 * 60 }
@@ -84,7 +84,7 @@ test "what's been shot isn't dropped, moved or shot again" {
 test "the record may break the rules on length, light, hours, days, moves and rest" {
   film = begun(5, [
     shot(1, 3, "01:00-23:30"),
-    shot(2, 3, "23:30-09:00"),
+    shot(2, 3, "23:30-09:00+1"),
     shot(3, 4, "09:00-09:01"),
     shot(4, 5, "00:00-00:30"),
   ])
@@ -94,11 +94,8 @@ test "the record may break the rules on length, light, hours, days, moves and re
 test "a record that can't be true isn't approved" {
   for (record, rule) in [
     ([shot(1, 1, "07:00-09:00"), shot(4, 3, "09:00-10:00")], BrokenRule.record),
-    (
-      [shot(1, 1, "07:00-09:00"), Shot { ..shot(4, 1, "09:00-10:00"), end: 540 }],
-      BrokenRule.impossible_time,
-    ),
-    ([shot(1, 1, "23:00-02:00"), shot(4, 2, "01:59-03:00")], BrokenRule.overlap),
+    ([shot(1, 1, "07:00-09:00"), shot(4, 1, "09:00-09:00")], BrokenRule.impossible_time),
+    ([shot(1, 1, "23:00-02:00+1"), shot(4, 2, "01:59-03:00")], BrokenRule.overlap),
     ([shot(2, 1, "07:00-09:00"), shot(1, 1, "09:00-10:00")], BrokenRule.change),
     ([shot(1, 1, "07:00-09:00"), shot(3, 1, "09:00-10:00")], BrokenRule.change),
   ] {
@@ -107,7 +104,7 @@ test "a record that can't be true isn't approved" {
 }
 
 test "both rests run from the recorded times" {
-  film = Film { ..begun(1, [shot(4, 1, "20:00-01:30")]), crew_rest: 8 * 60 }
+  film = Film { ..begun(1, [shot(4, 1, "20:00-01:30+1")]), crew_rest: 8 * 60 }
   expect broken_rule(film, film.record + [shot(1, 2, "09:29-11:29")]) == :crew_rest
   long_hair = shot(1, 2, "09:30-11:30")
   expect broken_rule(film, film.record + [long_hair, shot(2, 2, "13:29-14:29")]) == :rest
@@ -127,7 +124,7 @@ test "the record needn't have left time for make-up" {
 }
 
 test "a new scene needs time to move from the last recorded place, and no other" {
-  record = [shot(1, 1, "23:00-05:00"), Shot { ..shot(2, 1, "05:00-06:00"), start: 1740, end: 1800 }]
+  record = [shot(1, 1, "23:00-05:00+1"), shot(2, 1, "05:00+1-06:00+1")]
   var film = Film { ..begun(1, record), rest: 0, crew_rest: 0, move_time: 3 * 60 }
   film.scenes[2].light = :any
   expect broken_rule(film, film.record + [shot(3, 2, "06:00-09:00")]) is none

@@ -39,7 +39,7 @@ test "an actor's rest and make-up can keep three days empty" {
   var film = with_make_up(Film { ..free_film(), rest: 24 * 60 }, jon: 24 * 60)
   film.calendar.hours.from = 20 * 60
   film.calendar.done = 1
-  film.record = [Shot { ..shot(4, 1, "20:00-21:00"), end: 45 * 60 }]
+  film.record = [shot(4, 1, "20:00-21:00+1")]
   expect days_of(tighten(film, film.record + [shot(2, 5, "20:00-21:00")])) == [1, 5]
   expect days_of(tighten(film, film.record + [shot(2, 5, "21:00-22:00")])) == [1, 4]
 }
