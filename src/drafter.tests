@@ -1,7 +1,7 @@
 import random
-import ./arbitrary { any_film, with_record }
+import ./arbitrary { with_record }
 import ./breakdown
-import ./samples { awkward, begun, haircut, shot, with_make_up }
+import ./samples { begun, each_kind_of_film, haircut, shot, with_make_up }
 import ./schedule { approve }
 
 test "the first draft waits for daylight, the haircut and the dark" {
@@ -38,7 +38,7 @@ test "after a haircut that was shot too soon, only the short hair is planned" {
 }
 
 test "every first draft keeps the rules" (seed: u32, scenes: u8) {
-  film = each(awkward(seed, scenes % 25, 5), any_film(seed, scenes % 25, 5))
+  film = each_kind_of_film(seed, scenes % 25, 5)
   _ = approve(film, first_draft(film))
 }
 
@@ -74,7 +74,7 @@ test "the scenes that a change waits for go first, if a loan hurries what follow
 }
 
 test "every draft keeps the rules" (seed: u32, scenes: u8) {
-  fresh = each(awkward(seed, scenes % 25, 5), any_film(seed, scenes % 25, 5))
+  fresh = each_kind_of_film(seed, scenes % 25, 5)
   film = each(fresh, with_record(fresh, seed))
   var drafter = Drafter.new(film), rng = random.new(seed)
   for _ in 0..5 { _ = approve(film, drafter.draft(edit rng)) }

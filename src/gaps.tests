@@ -6,7 +6,7 @@ import ./drafter { first_draft }
 import ./film { Day }
 import ./order { Order }
 import ./packer { Packer }
-import ./samples { awkward, begun, haircut, shot, with_make_up }
+import ./samples { awkward, begun, each_kind_of_film, haircut, shot, with_make_up }
 import ./schedule { approve }
 
 test "a day's scenes close up toward its night scene, but stay in their light" {
@@ -50,7 +50,7 @@ test "a day is made shorter by a later wrap only if the crew can still rest" {
 }
 
 test "closing gaps keeps the rules and the days, and no call gets earlier" (seed: u32, scenes: u8) {
-  film = each(awkward(seed, scenes % 25, 5), any_film(seed, scenes % 25, 5))
+  film = each_kind_of_film(seed, scenes % 25, 5)
   draft = first_draft(film)
   closed = approve(film, close(film, draft)).shots
   expect closed.map(shot => (shot.scene, shot.day)) == draft.map(shot => (shot.scene, shot.day))

@@ -1,12 +1,12 @@
-import ./arbitrary { any_film, with_record }
+import ./arbitrary { with_record }
 import ./drafter { first_draft }
 import ./gaps
 import ./packer { Packer }
-import ./samples { awkward }
+import ./samples { each_kind_of_film }
 import ./schedule { approve }
 
 test "however an order is varied, it has each scene once and packs within the rules" (seed: u32) {
-  film = each(awkward(seed, 12, 4), any_film(seed, 12, 4))
+  film = each_kind_of_film(seed, 12, 4)
   if film.calendar.days_left().is_empty() { return }  // The search makes no order then.
   var order = Order.of(film, first_draft(film)), rng = random.new(seed), packer = Packer.new(film)
   for _ in 0..30 {
@@ -19,7 +19,7 @@ test "however an order is varied, it has each scene once and packs within the ru
 }
 
 test "after a record, an order has each scene that's left and packs within the rules" (seed: u32) {
-  film = with_record(each(awkward(seed, 12, 4), any_film(seed, 12, 4)), seed)
+  film = with_record(each_kind_of_film(seed, 12, 4), seed)
   if film.calendar.days_left().is_empty() or film.scenes_left().is_empty() { return }
   var order = Order.of(film, first_draft(film)), rng = random.new(seed), packer = Packer.new(film)
   for _ in 0..30 {

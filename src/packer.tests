@@ -1,7 +1,6 @@
-import ./arbitrary { any_film }
 import ./clock
 import ./film { Scene }
-import ./samples { awkward, haircut, shot, with_make_up }
+import ./samples { each_kind_of_film, haircut, shot, with_make_up }
 import ./schedule { approve }
 
 test "a scene that doesn't fit leaves the day as it was" {
@@ -30,7 +29,7 @@ test "a day scene is inserted between the change that it needs and the night" {
 }
 
 test "inserting a scene keeps the rules, or else changes nothing" (seed: u32) {
-  film = each(awkward(seed, 12, 3), any_film(seed, 12, 3))
+  film = each_kind_of_film(seed, 12, 3)
   var packer = Packer.new(film)
   for day in film.calendar.days_left() {
     packer.start_day(day)

@@ -1,5 +1,6 @@
 // Films and shots for the other modules' tests.
 import random { Rng }
+import ./arbitrary { any_film }
 import ./breakdown
 import ./clock { Minutes, Time }
 import ./film { Day, DaysDone, Film, SceneId, Shot }
@@ -125,4 +126,9 @@ pub fn awkward_text(seed: Int, scenes: Int, days: Day) -> Text {
 
 pub fn awkward(seed: Int, scenes: Int, days: Day) -> Film {
   breakdown.read_film(awkward_text(seed, scenes, days))
+}
+
+// Runs the test that calls it on an awkward film, and again on one with times on any minute.
+pub fn each_kind_of_film(seed: Int, scenes: Int, days: Day) -> Film {
+  each(awkward(seed, scenes, days), any_film(seed, scenes, days))
 }

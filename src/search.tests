@@ -5,7 +5,7 @@ import ./cost
 import ./effort { usual_steps }
 import ./film { Money }
 import ./gaps
-import ./samples { awkward, haircut }
+import ./samples { awkward, each_kind_of_film, haircut }
 import ./schedule { approve }
 
 // The scenes left out, the cost, the paid days and moves, and the last day.
@@ -55,7 +55,7 @@ test "the rest of a tiny film gets the best plan that there is, for the whole sh
 }
 
 test "the plan keeps the rules, and is no worse than the first draft" (seed: u32, scenes: u8) {
-  film = each(awkward(seed, scenes % 20, 5), any_film(seed, scenes % 20, 5))
+  film = each_kind_of_film(seed, scenes % 20, 5)
   shots = best_shots(film, 40, seed)
   expect outcome(film, shots) <= outcome(film, first_draft(film))
   expect score.of(film, shots).cents == outcome(film, shots).1.units

@@ -1,8 +1,8 @@
 import random
-import ./arbitrary { any_film, with_record }
+import ./arbitrary { with_record }
 import ./order { Order }
 import ./packer { Packer }
-import ./samples { awkward, begun, haircut, shot, with_make_up }
+import ./samples { begun, each_kind_of_film, haircut, shot, with_make_up }
 import ./schedule { approve }
 import ./score
 
@@ -53,7 +53,7 @@ test "a day is dropped if closing the next day's gaps leaves time to rest" {
 }
 
 test "tightening any plan keeps the rules and the order, and never ranks worse" (seed: u32) {
-  fresh = each(awkward(seed, 8, 14), any_film(seed, 8, 14))
+  fresh = each_kind_of_film(seed, 8, 14)
   film = each(fresh, with_record(fresh, seed))
   if film.calendar.days_left().is_empty() or film.scenes_left().is_empty() { return }
   var order = Order.of(film, []), rng = random.new(seed), packer = Packer.new(film)
