@@ -5,26 +5,17 @@ import ./packer { Packer }
 import ./samples { each_kind_of_film }
 import ./schedule { approve }
 
-test "however an order is varied, it has each scene once and packs within the rules" (seed: u32) {
-  film = each_kind_of_film(seed, 12, 4)
-  if film.calendar.days_left().is_empty() { return }  // The search makes no order then.
-  var order = Order.of(film, first_draft(film)), rng = random.new(seed), packer = Packer.new(film)
-  for _ in 0..30 {
-    order.vary(film, edit rng)
-    expect order.days.flat_map(scenes => copy scenes).sorted() == film.scene_ids()
-    packer.pack(order)
-    _ = approve(film, packer.shots)
-    _ = approve(film, gaps.close(film, packer.shots))
-  }
-}
+test "a varied order has each scene that's left, once, and packs within the rules" (seed: u32) {
+  fresh = each_kind_of_film(seed, 12, 4)
+  film = each(fresh, with_record(fresh, seed))
+  left = if film.record.is_empty() { film.scene_ids() } else { film.scenes_left() }
 
-test "after a record, an order has each scene that's left and packs within the rules" (seed: u32) {
-  film = with_record(each_kind_of_film(seed, 12, 4), seed)
-  if film.calendar.days_left().is_empty() or film.scenes_left().is_empty() { return }
+  // With no day or scene left, the search makes no order.
+  if film.calendar.days_left().is_empty() or left.is_empty() { return }
   var order = Order.of(film, first_draft(film)), rng = random.new(seed), packer = Packer.new(film)
   for _ in 0..30 {
     order.vary(film, edit rng)
-    expect order.days.flat_map(scenes => copy scenes).sorted() == film.scenes_left()
+    expect order.days.flat_map(scenes => copy scenes).sorted() == left
     packer.pack(order)
     _ = approve(film, packer.shots)
     _ = approve(film, gaps.close(film, packer.shots))

@@ -39,17 +39,16 @@ fn best_possible(film: Film, edit shots: List<Shot>) -> Outcome? {
   best
 }
 
-test "a tiny film gets the best plan that there is" {
+test "a tiny film gets the best plan that there is for the whole shoot, also in a replan" {
   set_time_limit(120s)
-  film = awkward(each(0..60), 3, 2)
-  var shots = List<Shot>()
-  expect outcome(film, best_shots(film, 300, 1)) == best_possible(film, edit shots)
-}
+  has_record = each(false, true)
+  seed = each(0..if has_record { 150 } else { 60 })
+  film = if has_record {
+    with_record(awkward(seed, 3, 3), seed, grain: 30)
+  } else {
+    awkward(seed, 3, 2)
+  }
 
-test "the rest of a tiny film gets the best plan that there is, for the whole shoot" {
-  set_time_limit(120s)
-  seed = each(0..150)
-  film = with_record(awkward(seed, 3, 3), seed, grain: 30)
   var shots = copy film.record
   expect outcome(film, best_shots(film, 300, 1)) == best_possible(film, edit shots)
 }
@@ -61,17 +60,10 @@ test "the plan keeps the rules, and is no worse than the first draft" (seed: u32
   expect score.of(film, shots).cents == outcome(film, shots).1.units
 }
 
-test "a small film leaves out no scene that could just be added" {
-  set_time_limit(120s)
-  film = any_film(each(0..40), 10, 3)
-  shots = gaps.close(film, best_shots(film, 500, 1))
-  for scene in approve(film, shots).left_out() { expect not has_room_for(film, shots, scene) }
-}
-
-test "a small replan leaves out no scene that could just be added" {
+test "a small film leaves out no scene that could just be added, also in a replan" {
   set_time_limit(120s)
   seed = each(0..40)
-  film = with_record(any_film(seed, 10, 4), seed)
+  film = each(any_film(seed, 10, 3), with_record(any_film(seed, 10, 4), seed))
   shots = gaps.close(film, best_shots(film, 500, 1))
   for scene in approve(film, shots).left_out() { expect not has_room_for(film, shots, scene) }
 }
