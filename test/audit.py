@@ -305,36 +305,24 @@ def audit(film):
     return len(left_out)
 
 
+def audit_varied(kind, seeds, limit, prepare):
+    """Shooting nothing would keep every rule, so the share of unshot scenes left out has a limit."""
+    unshot = left_out = 0
+    for seed in seeds:
+        print(f"film {seed}, {kind}", flush=True)
+        film = prepare(varied_film(seed), seed)
+        unshot += len(film.scenes) - len(film.record)
+        left_out += audit(film)
+    assert 0 < left_out < unshot * limit, f"{left_out} of {unshot} unshot scenes were left out"
+
+
 assert audit(usual_film(seed=1, days=10, scene_count=35)) == 0
 assert audit(usual_film(seed=2, days=7, scene_count=50)) > 0
 audit(usual_film(seed=3, days=999, scene_count=2000))  # the most days that a file may give
 audit(begun(usual_film(seed=3, days=999, scene_count=2000), seed=3, done=500))
 audit(with_make_up(usual_film(seed=3, days=999, scene_count=2000), seed=3))
 
-# Shooting nothing would keep every rule, so most of these scenes have to fit.
-scenes = left_out = 0
-for seed in range(60):
-    print(f"varied film {seed}", flush=True)
-    film = varied_film(seed)
-    scenes += len(film.scenes)
-    left_out += audit(film)
-assert 0 < left_out < scenes / 2, f"{left_out} of {scenes} scenes were left out"
-
-# The same goes for the scenes that are still to be shot, when a shoot has begun.
-unshot = left_out = 0
-for seed in range(60, 120):
-    print(f"begun film {seed}", flush=True)
-    film = varied_film(seed)
-    film = begun(film, seed, done=1 + seed % (film.days // 2))
-    unshot += len(film.scenes) - len(film.record)
-    left_out += audit(film)
-assert 0 < left_out < unshot * 2 / 3, f"{left_out} of {unshot} unshot scenes were left out"
-
-# And when actors need make-up. Every other one of these shoots has begun.
-unshot = left_out = 0
-for seed in range(120, 180):
-    print(f"film {seed}, with make-up", flush=True)
-    film = with_make_up(begun(varied_film(seed), seed, done=seed % 2), seed)
-    unshot += len(film.scenes) - len(film.record)
-    left_out += audit(film)
-assert 0 < left_out < unshot * 2 / 3, f"{left_out} of {unshot} unshot scenes were left out"
+audit_varied("before the shoot", range(60), 1 / 2, lambda film, seed: film)
+audit_varied("begun", range(60, 120), 2 / 3, lambda film, seed: begun(film, seed, 1 + seed % (film.days // 2)))
+# Every other one of these shoots has begun.
+audit_varied("with make-up", range(120, 180), 2 / 3, lambda film, seed: with_make_up(begun(film, seed, seed % 2), seed))
