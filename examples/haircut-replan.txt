@@ -1,0 +1,26 @@
+film The Haircut
+  days: 3
+  daylight: 07:00-18:00
+  move cost: 50
+  done: 2
+
+actor Mara
+  rate: 100
+
+place Flat
+place Pier
+  days: 2-3
+
+scene 1: Long hair in the wind
+  place: Pier
+  cast: Mara
+  length: 2h
+  light: day
+  before: haircut
+  shot: 2, 15:00-01:00+1
+
+scene 2: Scissors
+  place: Flat
+  cast: Mara
+  length: 1h30m
+  makes: haircut
