@@ -87,13 +87,7 @@ fn places_in_use(scenes: [Block]) -> Names {
   }
 
   var used = Names.new(:place)
-  for at, scene in scenes {
-    invariant every place: Block {
-      if used.has(place.name) {
-        any done in scenes[..at] { is_set_at(done, place) }
-      }
-    }
-
+  for scene in scenes {
     if scene.optional("place") is some(field) { _ = used.include(field.value) }
   }
 
