@@ -38,7 +38,9 @@ pub data Found { score: Score, order: Order }
 
 pub type Searcher { film: read Film, packer: Packer, rng: Rng, pub readonly best: Found }
 
-pub fn Searcher.new(film: Film, take rng: Rng, take start: Found) -> Searcher {
+// `start` is copied only once the packer is made. The other way round, the work is the same, but on
+// several cores a crowded film took a sixth longer, probably since they then shared cache lines.
+pub fn Searcher.new(film: Film, take rng: Rng, start: Found) -> Searcher {
   Searcher { film, packer: Packer.new(film), rng, best: start }
 }
 
